@@ -1,0 +1,73 @@
+// What the design team supplies: features, components, sales and license terms.
+import json { Json }
+
+// Royalties are often a fraction of a cent per device, so money has six places.
+pub type Money = Decimal(6)
+pub type Amount = Money where it >= 0
+
+type Percentage = Decimal(4)
+pub type Percent = Percentage where 0 <= it <= 100
+
+pub type Units = Int where it >= 0
+pub type Name = Text where not it.is_blank(), "can't be blank"
+
+// Only one spelling is allowed, since "us" would silently fall outside a territory that has "US".
+pub type Country = Text
+  where it.size == 2 and it.bytes.all(letter => letter is 'A'..='Z'),
+    "must be a country code of two capital letters"
+
+pub data Design {
+  components: List<Component>,
+  features: List<Feature>,
+  sales: List<Sale>,
+  licenses: List<License>,
+}
+
+pub data Component { name: Name, price: Amount, supplier_covers: List<SupplierCover> = [] }
+
+// Rights that a supplier has already paid for, on its own component.
+pub data SupplierCover { rights: List<Name>, territory: Territory }
+
+pub data Feature {
+  name: Name,
+  adds: List<Name> = [],  // the components that are only in the device for this feature's sake
+  uses: List<Use> = [],
+}
+
+pub data Use { right: Name, component: Name }
+
+pub data Sale { made_in: Country, sold_in: Country, units: Units, device_price: Amount }
+
+pub type Territory = worldwide | countries(List<Country>)
+
+pub data License {
+  name: Name,
+  is_pool: Bool = false,
+  territory: Territory,
+  components: List<Name>? = none,  // none if it's for every component
+  fees: List<Fee>,
+  floor: Amount = 0,
+  cap: Amount? = none,
+}
+
+// One price for any or all of some rights.
+pub data Fee { rights: List<Name>, price: Price }
+
+pub type Price =
+  | per_device(Amount)
+  | percent_of_device(Percent)
+  | percent_of_module(Percent)      // of all the components in the device
+  | percent_of_components(Percent)  // of those on which the fee's rights are left to pay for
+
+pub Design is Json
+pub License is Json { is_pool as "pool" }
+
+// Refuses a field that it doesn't know, since a misspelled "cap" would silently change the answer.
+pub fn Design.from_json(source: [u8]) -> Design { json.decode_strict<Design>(source) }
+
+pub fn Territory.includes(self, country: Country) -> Bool {
+  match self {
+    :worldwide => true
+    :countries(countries) => countries.has(country)
+  }
+}
