@@ -5,7 +5,7 @@ import json { Json }
 pub type Money = Decimal(6)
 pub type Amount = Money where it >= 0
 
-type Percentage = Decimal(4)
+pub type Percentage = Decimal(4)
 pub type Percent = Percentage where 0 <= it <= 100
 
 pub type Units = Int where it >= 0

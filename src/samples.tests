@@ -1,0 +1,32 @@
+// Small designs for the tests to start from.
+import ./design { Amount, Component, Country, Design, Feature, Fee, License, Name, Sale, Use }
+
+pub fn sale(made_in: Country, sold_in: Country) -> Sale {
+  Sale { made_in, sold_in, units: 100, device_price: 400 }
+}
+
+// A worldwide license with one fixed fee.
+pub fn flat_license(name: Name, rights: [Name], amount: Amount) -> License {
+  License { name, territory: :worldwide, fees: [Fee { rights, price: :per_device(amount) }] }
+}
+
+// A phone that's made in VN and sold in US. It uses "af" on one lens, and "ois" on both.
+pub fn phone(licenses: [License]) -> Design {
+  Design {
+    components: [
+      Component { name: "sensor", price: 20 },
+      Component { name: "wide", price: 4 },
+      Component { name: "tele", price: 6 },
+    ],
+    features: [
+      Feature { name: "autofocus", uses: [Use { right: "af", component: "wide" }] },
+      Feature {
+        name: "stabilization",
+        uses: [Use { right: "ois", component: "wide" }, Use { right: "ois", component: "tele" }],
+      },
+      Feature { name: "second lens", adds: ["tele"] },
+    ],
+    sales: [sale("VN", "US")],
+    licenses,
+  }
+}

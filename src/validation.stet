@@ -1,0 +1,74 @@
+// Refuses a design whose parts contradict each other, or name something that isn't there.
+import ./design { Design, License }
+
+pub table Kind | noun: Str {
+  component    | "component"
+  feature      | "feature"
+  license      | "license"
+}
+
+pub type Mistake =
+  | repeated_name(kind: Kind, name: Text)
+  | unknown_name(kind: Kind, name: Text, place: Text)
+  | right_priced_twice(license: Text, right: Text)
+  | floor_above_cap(license: Text)
+  | no_devices_sold
+
+pub Mistake is Shown {
+  fn text(self) -> Text {
+    match self {
+      :repeated_name(kind, name) => "two {kind.noun}s are named '{name}'"
+      :unknown_name(kind, name, place) => "{place} names '{name}', which isn't a {kind.noun}"
+      :right_priced_twice(license, right) => "license '{license}' lists the right '{right}' twice"
+      :floor_above_cap(license) => "license '{license}' has a floor above its cap"
+      :no_devices_sold => "no devices are sold, so there's no cost per device"
+    }
+  }
+}
+
+pub fn validate(design: Design) {
+  components = distinct_names(:component, design.components.map(component => component.name))
+  _ = distinct_names(:feature, design.features.map(feature => feature.name))
+  _ = distinct_names(:license, design.licenses.map(license => license.name))
+
+  for feature in design.features {
+    named = feature.adds + feature.uses.map(use => use.component)
+    check_known(:component, named, components, "feature '{feature.name}'")
+  }
+
+  for license in design.licenses { check_license(license, components) }
+  if design.sales.all(sale => sale.units == 0) { fail Mistake.no_devices_sold }
+}
+
+fn check_license(license: License, components: Set<Text>) {
+  if license.cap is some(cap) and license.floor > cap { fail Mistake.floor_above_cap(license.name) }
+  if license.components is some(named) {
+    check_known(:component, named, components, "license '{license.name}'")
+  }
+
+  // A right in two of a license's fees would be paid for twice.
+  if first_repeat(license.fees.flat_map(fee => fee.rights)) is some(right) {
+    fail Mistake.right_priced_twice(license.name, right)
+  }
+}
+
+fn distinct_names(kind: Kind, names: [Text]) -> Set<Text> {
+  if first_repeat(names) is some(name) { fail Mistake.repeated_name(kind, name) }
+  Set.of(names)
+}
+
+fn check_known(kind: Kind, names: [Text], known: Set<Text>, place: Str) {
+  for name in names {
+    if not known.has(name) { fail Mistake.unknown_name(kind, name, place) }
+  }
+}
+
+fn first_repeat(names: [Text]) -> Text? {
+  var seen = Set<Text>()
+  for name in names {
+    if seen.has(name) { return name }
+    seen.add(name)
+  }
+
+  none
+}

@@ -1,0 +1,44 @@
+import ./design { Fee }
+import ./samples { flat_license, phone }
+
+fn verdict_after(change: fn(edit Design)) -> Text {
+  var design = phone([flat_license("Steady", ["ois"], 1), flat_license("Sharp", ["af"], 1)])
+  change(edit design)
+  validate(design) catch mistake { return "{mistake}" }
+  "valid"
+}
+
+test "a name stands for one thing" {
+  expect verdict_after(d => d.components[2].name = "wide") == "two components are named 'wide'"
+  expect verdict_after(d => d.features[2].name = "autofocus")
+    == "two features are named 'autofocus'"
+  expect verdict_after(d => d.licenses[1].name = "Steady") == "two licenses are named 'Steady'"
+}
+
+test "a component that's named has to exist" {
+  expect verdict_after(d => d.features[2].adds = ["zoom"])
+    == "feature 'second lens' names 'zoom', which isn't a component"
+  expect verdict_after(d => d.features[0].uses[0].component = "Wide")
+    == "feature 'autofocus' names 'Wide', which isn't a component"
+  expect verdict_after(d => d.licenses[0].components = ["wide", "zoom"])
+    == "license 'Steady' names 'zoom', which isn't a component"
+}
+
+test "a license has one price for a right" {
+  second_fee = Fee { rights: ["af", "ois"], price: :percent_of_device(1) }
+  expect verdict_after(d => d.licenses[0].fees.push(second_fee))
+    == "license 'Steady' lists the right 'ois' twice"
+}
+
+test "a floor may equal its cap, but not exceed it" {
+  license = License { ..flat_license("Steady", ["ois"], 1), cap: 2 }
+  expect verdict_after(d => d.licenses[0] = License { ..license, floor: 2 }) == "valid"
+  expect verdict_after(d => d.licenses[0] = License { ..license, floor: 2.000001 })
+    == "license 'Steady' has a floor above its cap"
+}
+
+test "some device has to be sold" {
+  message = "no devices are sold, so there's no cost per device"
+  expect verdict_after(d => d.sales.clear()) == message
+  expect verdict_after(d => d.sales[0].units = 0) == message
+}
