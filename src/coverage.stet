@@ -1,0 +1,87 @@
+// Decides who provides each right that a device needs: a supplier, one license, or nobody.
+import ./design { Component, Country, Design, License, Name, Sale }
+
+// The permission to use one right on one component in one country.
+pub data Need { right: Name, component: Name, country: Country }
+
+pub type Provider =
+  | supplier
+  | license(Size)  // its position among the design's licenses
+  | nobody
+
+pub data Cover { need: Need, provider: Provider }
+
+// Lists each of a device's needs once, with its one provider.
+pub fn covers(design: Design, sale: Sale) -> List<Cover> {
+  claim result.map(cover => cover.need) == needs(design, sale)
+  claim every cover in result { cover.provider == provider(design, cover.need) }
+
+  needs(design, sale).map(need => Cover { need, provider: provider(design, need) })
+}
+
+pub spec fn is_needed(design: Design, sale: Sale, need: Need) -> Bool {
+  (need.country == sale.made_in or need.country == sale.sold_in)
+    and any feature in design.features {
+      any use in feature.uses { use.right == need.right and use.component == need.component }
+    }
+}
+
+// A device needs its rights both where it's made and where it's sold.
+pub fn needs(design: Design, sale: Sale) -> List<Need> {
+  claim every need: Need { result.has(need) == is_needed(design, sale, need) }
+
+  var found = Set<Need>()
+  for feature in design.features {
+    for use in feature.uses {
+      found.add(Need { right: use.right, component: use.component, country: sale.made_in })
+      found.add(Need { right: use.right, component: use.component, country: sale.sold_in })
+    }
+  }
+
+  found.keys()
+}
+
+pub fn provider(design: Design, need: Need) -> Provider {
+  claim (result is :supplier) == is_supplied(design.components, need)
+  claim if result is :nobody {
+    every license in design.licenses { not grants(license, need) }
+  }
+
+  claim if result is :license(chosen) {
+    chosen < design.licenses.size and grants(design.licenses[chosen], need)
+  }
+
+  // A pool goes before any other license, and after that the order of the list decides.
+  claim if result is :license(chosen) {
+    every at, other in design.licenses {
+      if grants(other, need) {
+        if other.is_pool == design.licenses[chosen].is_pool {
+          chosen <= at
+        } else {
+          not other.is_pool
+        }
+      }
+    }
+  }
+
+  if is_supplied(design.components, need) { return :supplier }
+  chosen = design.licenses.find_where(license => license.is_pool and grants(license, need))
+    else design.licenses.find_where(license => grants(license, need))
+  if chosen is some(at) { :license(at) } else { :nobody }
+}
+
+pub fn is_supplied(components: [Component], need: Need) -> Bool {
+  components.any(
+    component => component.name == need.component
+      and component.supplier_covers.any(
+        cover => cover.rights.has(need.right) and cover.territory.includes(need.country)
+      )
+  )
+}
+
+pub fn grants(license: License, need: Need) -> Bool {
+  claim if result and license.territory is :countries(countries) { countries.has(need.country) }
+
+  if license.components is some(components) and not components.has(need.component) { return false }
+  license.fees.any(fee => fee.rights.has(need.right)) and license.territory.includes(need.country)
+}
