@@ -19,6 +19,10 @@ pub fn covers(design: Design, sale: Sale) -> List<Cover> {
   needs(design, sale).map(need => Cover { need, provider: provider(design, need) })
 }
 
+pub fn provided_by(covers: [Cover], chosen: Provider) -> List<Need> {
+  covers.filter(cover => cover.provider == chosen).map(cover => cover.need)
+}
+
 pub spec fn is_needed(design: Design, sale: Sale, need: Need) -> Bool {
   (need.country == sale.made_in or need.country == sale.sold_in)
     and any feature in design.features {

@@ -1,12 +1,6 @@
 // What the design team supplies: features, components, sales and license terms.
 import json { Json }
-
-// Royalties are often a fraction of a cent per device, so money has six places.
-pub type Money = Decimal(6)
-pub type Amount = Money where it >= 0
-
-pub type Percentage = Decimal(4)
-pub type Percent = Percentage where 0 <= it <= 100
+import ./money { Amount, Percent }
 
 pub type Units = Int where it >= 0
 pub type Name = Text where not it.is_blank(), "can't be blank"

@@ -1,5 +1,6 @@
 // Small designs for the tests to start from.
-import ./design { Amount, Component, Country, Design, Feature, Fee, License, Name, Sale, Use }
+import ./design { Component, Country, Design, Feature, Fee, License, Name, Sale, Use }
+import ./money { Amount }
 
 pub fn sale(made_in: Country, sold_in: Country) -> Sale {
   Sale { made_in, sold_in, units: 100, device_price: 400 }

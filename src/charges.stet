@@ -1,0 +1,69 @@
+// Prices each license that applies to a device, within its floor and its cap.
+import ./coverage { Cover, Need }
+import ./design { Component, Design, License, Name, Price, Sale }
+import ./money { Amount, percent_of, total }
+
+// What one license costs on one device.
+pub data Charge {
+  license: Name,
+  position: Size,  // the license's, in the design
+  pays_for: List<Need>,
+  fees: Amount,  // before the floor and the cap
+  floor: Amount,
+  due: Amount,
+}
+
+// A license applies if it provides at least one of the device's needs.
+pub fn charges(design: Design, sale: Sale, covers: [Cover]) -> List<Charge> {
+  var found = List<Charge>()
+  for position, license in design.licenses {
+    pays_for = coverage.provided_by(covers, :license(position))
+    if pays_for.is_empty() { continue }
+    fees = total_fees(license, pays_for, design.components, sale)
+    due = within_limits(fees, license)
+    found.push(Charge {
+      license: license.name,
+      position,
+      pays_for,
+      fees,
+      floor: license.floor,
+      due,
+    })
+  }
+
+  found
+}
+
+// Each fee is due once, however many of the needs it meets.
+fn total_fees(license: License, needs: [Need], components: [Component], sale: Sale) -> Amount {
+  var amounts = List<Amount>()
+  for fee in license.fees {
+    met = needs.filter(need => fee.rights.has(need.right))
+    if not met.is_empty() { amounts.push(fee_amount(fee.price, met, components, sale)) }
+  }
+
+  total(amounts)
+}
+
+fn fee_amount(price: Price, needs: [Need], components: [Component], sale: Sale) -> Amount {
+  match price {
+    :per_device(amount) => amount
+    :percent_of_device(percent) => percent_of(sale.device_price, percent)
+    :percent_of_module(percent) => percent_of(total_price(components), percent)
+    :percent_of_components(percent) => {
+      licensed = components.filter(component => needs.any(need => need.component == component.name))
+      percent_of(total_price(licensed), percent)
+    }
+  }
+}
+
+fn total_price(components: [Component]) -> Amount {
+  total(components.map(component => component.price))
+}
+
+fn within_limits(fees: Amount, license: License) -> Amount {
+  claim result >= license.floor
+  claim if license.cap is some(cap) and license.floor <= cap { result <= cap }
+
+  max(license.floor, min(fees, license.cap else fees))
+}
