@@ -10,7 +10,15 @@ pub data Charge {
   pays_for: List<Need>,
   fees: Amount,  // before the floor and the cap
   floor: Amount,
+  cuts: List<Cut> = [],
   due: Amount,
+}
+
+// What one reduction did to a charge. It takes less than it offers if it reaches the floor.
+pub data Cut {
+  step: Int,  // which of the design's reductions it is, counting from 1
+  offered: Amount,
+  taken: Amount,
 }
 
 // A license applies if it provides at least one of the device's needs.

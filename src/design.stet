@@ -15,6 +15,7 @@ pub data Design {
   features: List<Feature>,
   sales: List<Sale>,
   licenses: List<License>,
+  reductions: List<Reduction> = [],  // in the order that they're made
 }
 
 pub data Component { name: Name, price: Amount, supplier_covers: List<SupplierCover> = [] }
@@ -52,6 +53,19 @@ pub type Price =
   | percent_of_device(Percent)
   | percent_of_module(Percent)      // of all the components in the device
   | percent_of_components(Percent)  // of those on which the fee's rights are left to pay for
+
+// A clause that lowers one license's royalty when others are paid on the same device.
+pub data Reduction {
+  license: Name,
+  stacked_with: List<Name>? = none,  // none if every other license counts
+  relief: Relief,
+}
+
+pub type Relief =
+  | percent_off(Percent)      // of this license's royalty
+  | offset_percent(Percent)   // of the others' royalties, which is deducted from this one
+  | ceiling(Amount)           // for this royalty and the others together
+  | ceiling_percent(Percent)  // the same, as a share of the device's price
 
 pub Design is Json
 pub License is Json { is_pool as "pool" }

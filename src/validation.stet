@@ -1,5 +1,5 @@
 // Refuses a design whose parts contradict each other, or name something that isn't there.
-import ./design { Design, License }
+import ./design { Design, License, Reduction }
 
 pub table Kind | noun: Str {
   component    | "component"
@@ -12,6 +12,7 @@ pub type Mistake =
   | unknown_name(kind: Kind, name: Text, place: Text)
   | right_priced_twice(license: Text, right: Text)
   | floor_above_cap(license: Text)
+  | stacked_with_itself(license: Text)
   | no_devices_sold
 
 pub Mistake is Shown {
@@ -21,6 +22,7 @@ pub Mistake is Shown {
       :unknown_name(kind, name, place) => "{place} names '{name}', which isn't a {kind.noun}"
       :right_priced_twice(license, right) => "license '{license}' lists the right '{right}' twice"
       :floor_above_cap(license) => "license '{license}' has a floor above its cap"
+      :stacked_with_itself(license) => "license '{license}' can't be stacked with itself"
       :no_devices_sold => "no devices are sold, so there's no cost per device"
     }
   }
@@ -29,7 +31,7 @@ pub Mistake is Shown {
 pub fn validate(design: Design) {
   components = distinct_names(:component, design.components.map(component => component.name))
   _ = distinct_names(:feature, design.features.map(feature => feature.name))
-  _ = distinct_names(:license, design.licenses.map(license => license.name))
+  licenses = distinct_names(:license, design.licenses.map(license => license.name))
 
   for feature in design.features {
     named = feature.adds + feature.uses.map(use => use.component)
@@ -37,6 +39,7 @@ pub fn validate(design: Design) {
   }
 
   for license in design.licenses { check_license(license, components) }
+  for at, reduction in design.reductions { check_reduction(reduction, at + 1, licenses) }
   if design.sales.all(sale => sale.units == 0) { fail Mistake.no_devices_sold }
 }
 
@@ -50,6 +53,12 @@ fn check_license(license: License, components: Set<Text>) {
   if first_repeat(license.fees.flat_map(fee => fee.rights)) is some(right) {
     fail Mistake.right_priced_twice(license.name, right)
   }
+}
+
+fn check_reduction(reduction: Reduction, step: Int, licenses: Set<Text>) {
+  others = reduction.stacked_with else []
+  check_known(:license, others + [reduction.license], licenses, "reduction {step}")
+  if others.has(reduction.license) { fail Mistake.stacked_with_itself(reduction.license) }
 }
 
 fn distinct_names(kind: Kind, names: [Text]) -> Set<Text> {

@@ -37,6 +37,17 @@ test "a floor may equal its cap, but not exceed it" {
     == "license 'Steady' has a floor above its cap"
 }
 
+test "a reduction names a license, and other licenses that it's stacked with" {
+  valid = Reduction { license: "Steady", stacked_with: ["Sharp"], relief: :percent_off(10) }
+  expect verdict_after(d => d.reductions = [valid]) == "valid"
+  expect verdict_after(d => d.reductions = [valid, Reduction { ..valid, license: "Stead" }])
+    == "reduction 2 names 'Stead', which isn't a license"
+  expect verdict_after(d => d.reductions = [Reduction { ..valid, stacked_with: ["Shar"] }])
+    == "reduction 1 names 'Shar', which isn't a license"
+  expect verdict_after(d => d.reductions = [Reduction { ..valid, license: "Sharp" }])
+    == "license 'Sharp' can't be stacked with itself"
+}
+
 test "some device has to be sold" {
   message = "no devices are sold, so there's no cost per device"
   expect verdict_after(d => d.sales.clear()) == message

@@ -1,0 +1,61 @@
+// Reduces the royalties that are stacked on one device.
+import ./charges { Charge, Cut }
+import ./design { Name, Reduction, Relief }
+import ./money { Amount, percent_of, total }
+
+// Makes the reductions in order, so that each sees the amounts that the ones before it left.
+pub fn reduced(charges: [Charge], reductions: [Reduction], device_price: Amount) -> List<Charge> {
+  claim if succeeds { only_lowered(charges, result) }
+
+  var current = copy charges
+  for at, reduction in reductions {
+    invariant only_lowered(charges, current)
+
+    reduce(edit current, reduction, at + 1, device_price)
+  }
+
+  current
+}
+
+// The same licenses are paid for the same needs. None costs more, or has sunk below its floor.
+pub spec fn only_lowered(before: [Charge], after: [Charge]) -> Bool {
+  after.size == before.size and every at, charge in after {
+    charge == Charge { ..before[at], cuts: charge.cuts, due: charge.due }
+      and min(before[at].floor, before[at].due) <= charge.due <= before[at].due
+  }
+}
+
+fn reduce(edit charges: [Charge], reduction: Reduction, step: Int, device_price: Amount) {
+  claim only_lowered(old charges, charges)
+
+  target = charges.find_where(charge => charge.license == reduction.license) else return
+  others = charges.filter(charge => is_stacked_with(reduction, charge.license))
+  stacked = total(others.map(charge => charge.due))
+  if stacked == 0 { return }
+
+  edit charge = charges[target]
+  offered = relief_amount(reduction.relief, charge.due, stacked, device_price)
+  if offered == 0 { return }
+  taken = min(offered, max(charge.due - charge.floor, 0))
+  charge.due -= taken
+  charge.cuts.push(Cut { step, offered, taken })
+}
+
+fn is_stacked_with(reduction: Reduction, license: Name) -> Bool {
+  if reduction.stacked_with is some(others) {
+    others.has(license)
+  } else {
+    license != reduction.license
+  }
+}
+
+fn relief_amount(relief: Relief, due: Amount, stacked: Amount, device_price: Amount) -> Amount {
+  match relief {
+    :percent_off(percent) => percent_of(due, percent)
+    :offset_percent(percent) => percent_of(stacked, percent)
+    :ceiling(ceiling) => excess(total([due, stacked]), ceiling)
+    :ceiling_percent(percent) => excess(total([due, stacked]), percent_of(device_price, percent))
+  }
+}
+
+fn excess(amount: Amount, limit: Amount) -> Amount { max(amount - limit, 0) }
