@@ -1,8 +1,7 @@
 // What the design team supplies: features, components, sales and license terms.
 import json { Json }
-import ./money { Amount, Percent }
+import ./money { Amount, Percent, Units }
 
-pub type Units = Int where it >= 0
 pub type Name = Text where not it.is_blank(), "can't be blank"
 
 // Only one spelling is allowed, since "us" would silently fall outside a territory that has "US".

@@ -7,12 +7,16 @@ pub type Amount = Money where it >= 0
 pub type Percentage = Decimal(4)
 pub type Percent = Percentage where 0 <= it <= 100
 
+pub type Units = Int where it >= 0
+
 const hundred_percent: Percent = 100
 
 pub data TooLarge {}
 
 pub TooLarge is Shown {
-  fn text(self) -> Text { "a total is too large: amounts go up to about 9.2 trillion" }
+  fn text(self) -> Text {
+    "a total is over 9.2 trillion in money, or 9.2 quintillion devices"
+  }
 }
 
 pub fn total(amounts: [Amount]) -> Amount {
@@ -30,4 +34,11 @@ pub fn percent_of(amount: Amount, percent: Percent) -> Amount {
   claim result.units == (amount.units * percent.units + 500_000) / 1_000_000
 
   Money.mul_div(amount, percent.units, hundred_percent.units, :half_up) else never
+}
+
+pub fn times(amount: Amount, count: Units) -> Amount {
+  claim fails == (amount.units * count > Int.max_value())
+  claim if succeeds { result.units == amount.units * count }
+
+  Money.units(amount.units.checked_mul(count) else fail TooLarge {})
 }
