@@ -72,6 +72,16 @@ pub License is Json { is_pool as "pool" }
 // Refuses a field that it doesn't know, since a misspelled "cap" would silently change the answer.
 pub fn Design.from_json(source: [u8]) -> Design { json.decode_strict<Design>(source) }
 
+// The components that only this feature adds go with it, and so does every use of a right on them.
+pub fn Design.without(self, feature: Name) -> Design {
+  var kept = @features.filter(each => each.name != feature)
+  still_added = Set.of(kept.flat_map(each => each.adds))
+  removed = Set.of(@features.flat_map(each => each.adds)).difference(still_added)
+  for edit each in kept { each.uses.retain(use => not removed.has(use.component)) }
+  components = @components.filter(component => not removed.has(component.name))
+  Design { ..self, components, features: kept }
+}
+
 pub fn Territory.includes(self, country: Country) -> Bool {
   match self {
     :worldwide => true

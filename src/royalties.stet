@@ -1,15 +1,20 @@
 // The library's entry point, which totals the royalties on a camera design.
-import ./design { Design }
+import ./design { Design, Name }
 import ./market { Market }
-import ./money { Amount, TooLarge }
+import ./money { Amount, Money, TooLarge }
 import ./validation
 
 pub data Assessment {
   markets: List<Market>,  // one for each line of sales
   devices: Int,
   total: Amount,
-  per_device: Amount,  // the average over all devices sold
+  per_device: Amount,     // the average over all devices sold
+  savings: List<Saving>,  // one for each feature
 }
+
+// How far the royalties fall if one feature is dropped. That's negative if they rise, as they can
+// when the feature's license was what earned a reduction on another.
+pub data Saving { feature: Name, total: Money, per_device: Money }
 
 pub fn assess(design: Design) -> Assessment {
   claim if succeeds {
@@ -18,9 +23,26 @@ pub fn assess(design: Design) -> Assessment {
 
   validation.validate(design)
   devices = devices_sold(design)
-  markets = design.sales.map(sale => market.price(design, sale))
-  total = money.total(markets.map(each => each.total))
-  Assessment { markets, devices, total, per_device: total.div(devices, :half_up) }
+  markets = price_markets(design)
+  total = total_of(markets)
+  savings = design.features.map(feature => {
+    saved = total - total_of(price_markets(design.without(feature.name)))
+    Saving { feature: feature.name, total: saved, per_device: average(saved, devices) }
+  })
+
+  Assessment { markets, devices, total, per_device: average(total, devices), savings }
+}
+
+fn price_markets(design: Design) -> List<Market> {
+  design.sales.map(sale => market.price(design, sale))
+}
+
+fn total_of(markets: [Market]) -> Amount { money.total(markets.map(each => each.total)) }
+
+fn average(total: Money, devices: Int) -> Money {
+  require devices > 0
+
+  total.div(devices, :half_up)
 }
 
 fn devices_sold(design: Design) -> Int {

@@ -1,5 +1,5 @@
 import ./coverage { Need }
-import ./design { License, Reduction, Sale, SupplierCover }
+import ./design { Fee, License, Reduction, Sale, SupplierCover }
 import ./samples { flat_license, phone, sale }
 import ./validation { Mistake }
 
@@ -52,4 +52,37 @@ test "totals that are too large are refused" {
 
   most = Sale { ..sale("VN", "US"), units: Int.max_value() }
   expect assess(Design { ..phone([]), sales: [most, most] }) fails TooLarge {}
+}
+
+// The savings per device from dropping autofocus, stabilization and the second lens.
+fn savings(design: Design) -> List<Money> {
+  assess(design).savings.map(saving => saving.per_device)
+}
+
+test "a feature saves the fees that nothing else needs" {
+  design = phone([flat_license("Steady", ["ois"], 1), flat_license("Sharp", ["af"], 0.5)])
+  expect assess(design).savings[1] == Saving { feature: "stabilization", total: 100, per_device: 1 }
+  expect savings(design) == [0.5, 1, 0]
+  expect savings(phone([flat_license("Both", ["af", "ois"], 1)])) == [0, 0, 0]
+}
+
+test "a dropped component takes along its price, and other features' rights on it" {
+  on_tele = License { ..flat_license("Steady", ["ois"], 1), components: ["tele"] }
+  by_module = License {
+    name: "Sharp",
+    territory: :worldwide,
+    fees: [Fee { rights: ["af"], price: :percent_of_module(1) }],
+  }
+
+  var design = phone([on_tele, by_module])
+  expect savings(design) == [0.3, 1, 1.06]
+
+  design.features[0].adds = ["tele"]  // Now it stays for autofocus.
+  expect savings(design) == [0.3, 1, 0]
+}
+
+test "dropping a feature can lose a reduction, and so cost more" {
+  var design = phone([flat_license("Steady", ["ois"], 4), flat_license("Sharp", ["af"], 0.5)])
+  design.reductions = [Reduction { license: "Steady", relief: :percent_off(50) }]
+  expect savings(design) == [-1.5, 2, 0]
 }
