@@ -1,4 +1,5 @@
 // The library's entry point, which totals the royalties on a camera design.
+import json { Json }
 import ./design { Design, Name }
 import ./market { Market }
 import ./money { Amount, Money, TooLarge }
@@ -15,6 +16,8 @@ pub data Assessment {
 // How far the royalties fall if one feature is dropped. That's negative if they rise, as they can
 // when the feature's license was what earned a reduction on another.
 pub data Saving { feature: Name, total: Money, per_device: Money }
+
+pub Assessment is Json
 
 pub fn assess(design: Design) -> Assessment {
   claim if succeeds {
