@@ -4,10 +4,14 @@ import io
 import json
 import system
 import ./design { Design }
+import ./report
 import ./royalties
 
 // Totals the royalties on the camera design in a JSON file, or on standard input.
-data Options { file: cli.File? }
+data Options {
+  file: cli.File?,
+  json: Bool,  // print JSON in place of the report
+}
 
 Options is cli.Cli { file as "FILE" }
 
@@ -26,7 +30,12 @@ fn main() -> u8 {
   input = read_input(options.file) catch e { return complain(unreadable_input, "{e}") }
   design = Design.from_json(input) catch e { return complain(refused_design, e.public_message()) }
   assessment = royalties.assess(design) catch e { return complain(refused_design, "{e}") }
-  output = json.pretty(json.encode(assessment)) + "\n"
+  output = if options.json {
+    json.pretty(json.encode(assessment)) + "\n"
+  } else {
+    report.text(assessment)
+  }
+
   io.with_stdout(add => add(output)) catch e {
     return complain(lost_output, "the output is incomplete: {e}")
   }

@@ -2,6 +2,7 @@
 import server/scenarios { CommandResult, run_command, start_command }
 
 const example: Str = embed "../examples/phone.json"
+const example_report: Str = embed "../examples/phone.txt"
 
 fn with_tool(scene: fn()) {
   scenarios.run(main, autostart: false, files: [("phone.json", example)], scene)
@@ -9,7 +10,7 @@ fn with_tool(scene: fn()) {
 
 test "the example's figures, worked out by hand" with scenarios {
   with_tool(() => {
-    answer = json.parse(run_command("phone.json").stdout)
+    answer = json.parse(run_command("--json phone.json").stdout)
 
     // In US: 0.16 less 25%, then 0.42, then 1.00 less half of those two.
     expect answer.at("markets").item(0).at("per_device").json() == "1.270000"
@@ -20,6 +21,12 @@ test "the example's figures, worked out by hand" with scenarios {
 
     // Without the second lens, US pays 0.12 + 0.3084 and IN pays 0.12.
     expect answer.at("savings").item(2).at("total").json() == "3483200.000000"
+  })
+}
+
+test "the example's report" with scenarios {
+  with_tool(() => {
+    expect run_command("phone.json") == CommandResult { stdout: example_report }
   })
 }
 
@@ -49,7 +56,7 @@ test "damaged input is assessed or refused" (position: u16, new_byte: u8?) {
   var input = copy example.bytes
   index = Int(position) % input.size
   if new_byte is some(byte) { input[index] = byte } else { input.truncate(index) }
-  _ = royalties.assess(Design.from_json(input)) catch _ { return }
+  _ = report.text(royalties.assess(Design.from_json(input))) catch _ { return }
 }
 
 test "a reader that goes away ends the tool with 141" with scenarios {

@@ -1,0 +1,78 @@
+// Lays out an assessment for people to read.
+import printf
+import unicode
+import ./charges { Charge }
+import ./coverage { Need }
+import ./market { Market }
+import ./money { Money }
+import ./royalties { Assessment, Saving }
+
+pub fn text(assessment: Assessment) -> Text {
+  var sections = assessment.markets.map(market_section)
+  if not assessment.savings.is_empty() { sections.push(savings_section(assessment.savings)) }
+  sections.push(summary(assessment))
+  sections.join("\n")
+}
+
+fn market_section(market: Market) -> Text {
+  sale = market.sale
+  var out = "Made in {sale.made_in}, sold in {sale.sold_in}: "
+  out.add("{sale.units.with_noun("device")} at {figure(sale.device_price)}\n")
+  for charge in market.charges {
+    add_group(edit out, "{charge.license}: {working(charge)}", charge.pays_for)
+  }
+
+  add_group(edit out, "Covered by suppliers", market.supplied)
+  add_group(edit out, "Unlicensed", market.unlicensed)
+  out + "  Royalties: {figure(market.per_device)} per device, {figure(market.total)} in all\n"
+}
+
+// What's due, and how it came about if that isn't just the fees.
+fn working(charge: Charge) -> Text {
+  var steps: List<Text> = ["fees {figure(charge.fees)}"]
+  unreduced = charge.due + charge.cuts.sum(cut => cut.taken)
+  if unreduced > charge.fees { steps.push("raised to the floor of {figure(unreduced)}") }
+  if unreduced < charge.fees { steps.push("capped at {figure(unreduced)}") }
+  for cut in charge.cuts {
+    held = if cut.taken < cut.offered { " and stops at the floor" } else { "" }
+    steps.push("reduction {cut.step} takes {figure(cut.taken)}{held}")
+  }
+
+  if steps.size == 1 { figure(charge.due) } else { "{figure(charge.due)} ({steps.join("; ")})" }
+}
+
+fn add_group(edit out: Text, heading: Str, needs: [Need]) {
+  if needs.is_empty() { return }
+  out.add("  {printf.replace_control_chars(heading)}\n")
+  for use, alike in needs.group_by(need => "{need.right} on {need.component}") {
+    countries = alike.map(need => Text(need.country)).join(" and ")
+    out.add("    {printf.replace_control_chars(use)}, in {countries}\n")
+  }
+}
+
+fn savings_section(savings: [Saving]) -> Text {
+  var rows: List<List<Text>> = [["Saving from dropping", "per device", "in all"]]
+  for saving in savings {
+    rows.push(["  {saving.feature}", figure(saving.per_device), figure(saving.total)])
+  }
+
+  unicode.format_table(rows, [:left, :right, :right])
+}
+
+fn summary(assessment: Assessment) -> Text {
+  var out = "Royalties on {assessment.devices.with_noun("device")}: "
+  out.add("{figure(assessment.per_device)} per device, {figure(assessment.total)} in all\n")
+  with_gaps = assessment.markets.count(market => not market.unlicensed.is_empty())
+  if with_gaps > 0 {
+    out.add("That leaves out the unlicensed rights in {with_gaps.with_noun("market")}.\n")
+  }
+
+  out
+}
+
+// Shows two places, or as many more as it takes to be exact.
+fn figure(amount: Money) -> Text {
+  digits = amount.text().without_trailing_zeros()
+  (whole, fraction) = digits.cut('.')
+  "{whole.with_commas()}.{(fraction else "").pad_end(2, '0')}"
+}

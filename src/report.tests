@@ -1,0 +1,22 @@
+import ./design { License }
+import ./samples { flat_license, phone }
+
+expect figure(0) == "0.00"
+expect figure(1200.5) == "1,200.50"
+expect figure(-0.000125) == "-0.000125"
+
+test "a fee that's raised to the floor says so" {
+  design = phone([License { ..flat_license("Both", ["af", "ois"], 1), floor: 2 }])
+  shown = text(royalties.assess(design))
+  expect shown.contains("  Both: 2.00 (fees 1.00; raised to the floor of 2.00)\n")
+  expect shown.ends_with("Royalties on 100 devices: 2.00 per device, 200.00 in all\n")
+}
+
+test "a name can't forge a line or steer the terminal" {
+  name = "x\nRoyalties\u{1b}[2J"
+  var design = phone([flat_license(name, [name], 1)])
+  design.features[0].name = name
+  design.features[0].uses[0].right = name
+  shown = text(royalties.assess(design))
+  expect not shown.contains("x\n") and not shown.contains("\u{1b}")
+}
