@@ -1,0 +1,151 @@
+// Compares the library with a plain model, which calls none of its code. The model strikes rights
+// off a list as it goes through the suppliers, the pools and the other licenses.
+import ./design { Component, Design, License, Name, Sale, SupplierCover, Territory }
+import ./money { Percent }
+import ./random_designs { design_from }
+import ./royalties
+
+data Wanted { right: Text, component: Text, country: Text }
+
+// All money here is in millionths.
+fn share(amount: Int, percent: Percent) -> Int { (amount * percent.units + 500_000) / 1_000_000 }
+
+fn reaches(territory: Territory, country: Text) -> Bool {
+  :countries(listed) = territory else return true
+  listed.any(each => each == country)
+}
+
+fn fitted(design: Design, dropped: Name?) -> List<Component> {
+  design.components.filter(component => {
+    adders = design.features.filter(feature => feature.adds.has(component.name))
+    adders.is_empty() or adders.any(feature => feature.name != dropped)
+  })
+}
+
+fn left_by_suppliers(design: Design, sale: Sale, dropped: Name?) -> List<Wanted> {
+  var open = List<Wanted>()
+  for component in fitted(design, dropped) {
+    for feature in design.features.filter(each => each.name != dropped) {
+      for use in feature.uses.filter(each => each.component == component.name) {
+        for country in [sale.made_in, sale.sold_in] {
+          covers = component.supplier_covers.filter(cover => cover.rights.has(use.right))
+          if covers.any(cover => reaches(cover.territory, country)) { continue }
+          open.push(Wanted { right: use.right, component: component.name, country })
+        }
+      }
+    }
+  }
+
+  open
+}
+
+// Strikes off what the license grants. Returns its royalty, or none if it struck nothing off.
+fn buy(license: License, edit open: List<Wanted>, parts: [Component], sale: Sale) -> Int? {
+  var royalty: Int? = none
+  for fee in license.fees {
+    bought = open.filter(wanted => {
+      fee.rights.any(right => right == wanted.right)
+        and reaches(license.territory, wanted.country)
+        and (license.components else parts.map(part => part.name)).any(c => c == wanted.component)
+    })
+
+    if bought.is_empty() { continue }
+    open.retain(wanted => not bought.has(wanted))
+    bought_for = parts.filter(part => bought.any(wanted => wanted.component == part.name))
+    cost = match fee.price {
+      :per_device(amount) => amount.units
+      :percent_of_device(rate) => share(sale.device_price.units, rate)
+      :percent_of_module(rate) => share(parts.sum(part => part.price.units), rate)
+      :percent_of_components(rate) => share(bought_for.sum(part => part.price.units), rate)
+    }
+
+    royalty = (royalty else 0) + cost
+  }
+
+  fees = try royalty
+  if license.cap is some(cap) and fees > cap.units { return cap.units }
+  max(fees, license.floor.units)
+}
+
+fn bill(design: Design, sale: Sale, dropped: Name?) -> Map<Text, Int> {
+  var open = left_by_suppliers(design, sale, dropped), owed = Map<Text, Int>()
+  for license in design.licenses.sorted_by(each => not each.is_pool) {
+    if buy(license, edit open, fitted(design, dropped), sale) is some(royalty) {
+      owed[license.name] = royalty
+    }
+  }
+
+  for reduction in design.reductions {
+    own = owed.get(reduction.license) else continue
+    var others = 0
+    for name, royalty in owed {
+      is_named = reduction.stacked_with?.any(other => other == name) else true
+      if is_named and name != reduction.license { others += royalty }
+    }
+
+    if others == 0 { continue }
+    lowered = match reduction.relief {
+      :percent_off(rate) => own - share(own, rate)
+      :offset_percent(rate) => own - share(others, rate)
+      :ceiling(amount) => min(own, amount.units - others)
+      :ceiling_percent(rate) => min(own, share(sale.device_price.units, rate) - others)
+    }
+
+    license = design.licenses.first_where(each => each.name == reduction.license)
+      else panic("it's owed something")
+    owed[license.name] = max(lowered, license.floor.units)
+  }
+
+  owed
+}
+
+fn whole_bill(design: Design, dropped: Name?) -> Int {
+  design.sales.sum(sale => bill(design, sale, dropped).values().sum() * sale.units)
+}
+
+test "every royalty, total and saving is the model's" {
+  var cuts = 0, cuts_held_by_floor = 0, negative_savings = 0
+  for seed in 0..2000 {
+    design = design_from(u64(seed))
+    assessment = royalties.assess(design)
+    for at, market in assessment.markets {
+      owed = Map.of(market.charges, charge => (Text(charge.license), charge.due.units))
+      expect (seed, owed) == (seed, bill(design, design.sales[at], none))
+      made = market.charges.flat_map(charge => charge.cuts)
+      cuts += made.size
+      cuts_held_by_floor += made.count(cut => cut.taken < cut.offered)
+    }
+
+    total = whole_bill(design, none)
+    devices = design.sales.sum(sale => sale.units)
+    expect assessment.total.units == total
+    expect assessment.per_device.units == (2 * total + devices) / (2 * devices)
+    expect assessment.savings.map(saving => (saving.feature, saving.total.units))
+      == design.features.map(feature => (feature.name, total - whole_bill(design, feature.name)))
+    negative_savings += assessment.savings.count(saving => saving.total < 0)
+  }
+
+  // The designs have to reach the cases that matter.
+  expect cuts > 500 and cuts_held_by_floor > 100 and negative_savings > 10
+}
+
+test "a right that the supplier covers costs the same as not using it" (seed: u64) {
+  var covered = design_from(seed), unused = design_from(seed)
+  covered.components[0].supplier_covers.push(SupplierCover {
+    rights: ["af"],
+    territory: :worldwide,
+  })
+
+  for edit feature in unused.features {
+    feature.uses.retain(use => use.right != "af" or use.component != covered.components[0].name)
+  }
+
+  expect royalties.assess(covered).total == royalties.assess(unused).total
+}
+
+test "a second license for the same rights adds nothing" (seed: u64) {
+  var design = design_from(seed)
+  before = royalties.assess(design)
+  design.licenses += design.licenses.map(license => License { ..license, name: "{license.name}2" })
+  expect royalties.assess(design) == before
+}
