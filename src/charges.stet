@@ -2,6 +2,7 @@
 import ./coverage { Cover, Need }
 import ./design { Component, Design, License, Name, Price, Sale }
 import ./money { Amount, percent_of, total }
+import ./rules
 
 // What one license costs on one device.
 pub data Charge {
@@ -23,8 +24,14 @@ pub data Cut {
 
 // A license applies if it provides at least one of the device's needs.
 pub fn charges(design: Design, sale: Sale, covers: [Cover]) -> List<Charge> {
+  claim if succeeds {
+    are_charges_up_to(design.licenses.size, design, covers, result)
+  }
+
   var found = List<Charge>()
   for position, license in design.licenses {
+    invariant are_charges_up_to(position, design, covers, found)
+
     pays_for = coverage.provided_by(covers, :license(position))
     if pays_for.is_empty() { continue }
     fees = total_fees(license, pays_for, design.components, sale)
@@ -40,6 +47,26 @@ pub fn charges(design: Design, sale: Sale, covers: [Cover]) -> List<Charge> {
   }
 
   found
+}
+
+spec fn are_charges_up_to(end: Int, design: Design, covers: [Cover], charges: [Charge]) -> Bool {
+  rules.pays_each_license_once(design, charges)
+    and (every charge in charges { charge.position < end and is_charge(design, covers, charge) })
+    and every cover in covers {
+      if cover.provider is :license(position) and position < end {
+        any charge in charges { charge.position == position }
+      }
+    }
+}
+
+spec fn is_charge(design: Design, covers: [Cover], charge: Charge) -> Bool {
+  design.licenses.get(charge.position) is some(license)
+    and charge.floor == license.floor <= charge.due
+    and (if license.cap is some(cap) and license.floor <= cap { charge.due <= cap })
+    and charge.pays_for.size > 0
+    and every need: Need {
+      charge.pays_for.has(need) == covers.has(Cover { need, provider: :license(charge.position) })
+    }
 }
 
 // Each fee is due once, however many of the needs it meets.

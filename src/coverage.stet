@@ -1,5 +1,6 @@
 // Decides who provides each right that a device needs: a supplier, one license, or nobody.
 import ./design { Component, Country, Design, License, Name, Sale }
+import ./rules { comes_with_component, is_needed, offers }
 
 // The permission to use one right on one component in one country.
 pub data Need { right: Name, component: Name, country: Country }
@@ -13,21 +14,22 @@ pub data Cover { need: Need, provider: Provider }
 
 // Lists each of a device's needs once, with its one provider.
 pub fn covers(design: Design, sale: Sale) -> List<Cover> {
-  claim result.map(cover => cover.need) == needs(design, sale)
+  claim every cover: Cover {
+    result.has(cover)
+      == (is_needed(design, sale, cover.need) and cover.provider == provider(design, cover.need))
+  }
+
   claim every cover in result { cover.provider == provider(design, cover.need) }
 
   needs(design, sale).map(need => Cover { need, provider: provider(design, need) })
 }
 
 pub fn provided_by(covers: [Cover], chosen: Provider) -> List<Need> {
-  covers.filter(cover => cover.provider == chosen).map(cover => cover.need)
-}
+  claim every need: Need {
+    result.has(need) == covers.has(Cover { need, provider: chosen })
+  }
 
-pub spec fn is_needed(design: Design, sale: Sale, need: Need) -> Bool {
-  (need.country == sale.made_in or need.country == sale.sold_in)
-    and any feature in design.features {
-      any use in feature.uses { use.right == need.right and use.component == need.component }
-    }
+  covers.filter(cover => cover.provider == chosen).map(cover => cover.need)
 }
 
 // A device needs its rights both where it's made and where it's sold.
@@ -46,19 +48,19 @@ pub fn needs(design: Design, sale: Sale) -> List<Need> {
 }
 
 pub fn provider(design: Design, need: Need) -> Provider {
-  claim (result is :supplier) == is_supplied(design.components, need)
+  claim (result is :supplier) == comes_with_component(design, need)
   claim if result is :nobody {
-    every license in design.licenses { not grants(license, need) }
+    every license in design.licenses { not offers(license, need) }
   }
 
   claim if result is :license(chosen) {
-    chosen < design.licenses.size and grants(design.licenses[chosen], need)
+    chosen < design.licenses.size and offers(design.licenses[chosen], need)
   }
 
   // A pool goes before any other license, and after that the order of the list decides.
   claim if result is :license(chosen) {
     every at, other in design.licenses {
-      if grants(other, need) {
+      if offers(other, need) {
         if other.is_pool == design.licenses[chosen].is_pool {
           chosen <= at
         } else {
@@ -74,7 +76,7 @@ pub fn provider(design: Design, need: Need) -> Provider {
   if chosen is some(at) { :license(at) } else { :nobody }
 }
 
-pub fn is_supplied(components: [Component], need: Need) -> Bool {
+fn is_supplied(components: [Component], need: Need) -> Bool {
   components.any(
     component => component.name == need.component
       and component.supplier_covers.any(
@@ -83,8 +85,8 @@ pub fn is_supplied(components: [Component], need: Need) -> Bool {
   )
 }
 
-pub fn grants(license: License, need: Need) -> Bool {
-  claim if result and license.territory is :countries(countries) { countries.has(need.country) }
+fn grants(license: License, need: Need) -> Bool {
+  claim result == offers(license, need)
 
   if license.components is some(components) and not components.has(need.component) { return false }
   license.fees.any(fee => fee.rights.has(need.right)) and license.territory.includes(need.country)

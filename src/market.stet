@@ -3,6 +3,7 @@ import ./charges { Charge }
 import ./coverage { Need }
 import ./design { Design, Sale }
 import ./money { Amount }
+import ./rules
 import ./stacking
 
 pub data Market {
@@ -15,6 +16,15 @@ pub data Market {
 }
 
 pub fn price(design: Design, sale: Sale) -> Market {
+  claim if succeeds { result.sale == sale }
+  claim if succeeds { rules.pays_each_license_once(design, result.charges) }
+  claim if succeeds { rules.pays_only_in_territory(design, sale, result.charges) }
+  claim if succeeds { rules.pays_for_nothing_twice(design, result.charges) }
+  claim if succeeds { rules.overlooks_nothing(design, result) }
+  claim if succeeds and rules.has_sound_limits(design.licenses) {
+    rules.stays_within_limits(design, result.charges)
+  }
+
   claim if succeeds {
     result.per_device.units == result.charges.sum(charge => charge.due.units)
       and result.total.units == result.per_device.units * sale.units
@@ -23,6 +33,22 @@ pub fn price(design: Design, sale: Sale) -> Market {
   covers = coverage.covers(design, sale)
   unreduced = charges.charges(design, sale, covers)
   reduced = stacking.reduced(unreduced, design.reductions, sale.device_price)
+  prove every charge in reduced {
+    every need in charge.pays_for { coverage.provider(design, need) == :license(charge.position) }
+  }
+
+  prove every cover in covers {
+    if cover.provider is :license(_) {
+      any charge in unreduced { charge.pays_for.has(cover.need) }
+    }
+  }
+
+  prove every cover in covers {
+    if cover.provider is :license(_) {
+      any charge in reduced { charge.pays_for.has(cover.need) }
+    }
+  }
+
   per_device = money.total(reduced.map(charge => charge.due))
   Market {
     sale,

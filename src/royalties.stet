@@ -3,6 +3,7 @@ import json { Json }
 import ./design { Design, Name }
 import ./market { Market }
 import ./money { Amount, Money, TooLarge }
+import ./rules
 import ./validation
 
 pub data Assessment {
@@ -20,6 +21,11 @@ pub data Saving { feature: Name, total: Money, per_device: Money }
 pub Assessment is Json
 
 pub fn assess(design: Design) -> Assessment {
+  claim if succeeds { result.markets.map(each => each.sale) == design.sales }
+  claim if succeeds {
+    every each in result.markets { rules.is_fair(design, each) }
+  }
+
   claim if succeeds {
     result.total.units == result.markets.sum(each => each.total.units)
   }

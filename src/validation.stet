@@ -1,5 +1,6 @@
 // Refuses a design whose parts contradict each other, or name something that isn't there.
 import ./design { Design, License, Reduction }
+import ./rules
 
 pub table Kind | noun: Str {
   component    | "component"
@@ -29,6 +30,8 @@ pub Mistake is Shown {
 }
 
 pub fn validate(design: Design) {
+  claim if succeeds { rules.has_sound_limits(design.licenses) }
+
   components = distinct_names(:component, design.components.map(component => component.name))
   _ = distinct_names(:feature, design.features.map(feature => feature.name))
   licenses = distinct_names(:license, design.licenses.map(license => license.name))

@@ -1,0 +1,99 @@
+// What must hold of a market's bill. It calls nothing of the code that it judges.
+import ./charges { Charge }
+import ./coverage { Need }
+import ./design { Country, Design, License, Sale, Territory }
+import ./market { Market }
+
+pub spec fn is_fair(design: Design, market: Market) -> Bool {
+  pays_each_license_once(design, market.charges)
+    and pays_only_in_territory(design, market.sale, market.charges)
+    and pays_for_nothing_twice(design, market.charges)
+    and stays_within_limits(design, market.charges)
+    and overlooks_nothing(design, market)
+}
+
+pub spec fn pays_each_license_once(design: Design, charges: [Charge]) -> Bool {
+  every at, charge in charges {
+    design.licenses.get(charge.position)?.name == charge.license
+      and every earlier in 0..at { charges[earlier].position < charge.position }
+  }
+}
+
+// Each charge buys something that the device needs, in a country of manufacture or sale that's in
+// the license's territory.
+pub spec fn pays_only_in_territory(design: Design, sale: Sale, charges: [Charge]) -> Bool {
+  every charge in charges {
+    design.licenses.get(charge.position) is some(license)
+      and charge.pays_for.size > 0
+      and every need in charge.pays_for { is_needed(design, sale, need) and offers(license, need) }
+  }
+}
+
+// What a charge buys isn't covered by the supplier or bought by another charge, and no pool offers
+// it unless the charge is a pool's.
+pub spec fn pays_for_nothing_twice(design: Design, charges: [Charge]) -> Bool {
+  every charge in charges {
+    design.licenses.get(charge.position) is some(license) and every need in charge.pays_for {
+      not comes_with_component(design, need)
+        and (every other in charges {
+          other.position == charge.position or not other.pays_for.has(need)
+        })
+        and (license.is_pool
+          or every pool in design.licenses { not (pool.is_pool and offers(pool, need)) })
+    }
+  }
+}
+
+pub spec fn stays_within_limits(design: Design, charges: [Charge]) -> Bool {
+  every charge in charges {
+    design.licenses.get(charge.position) is some(license)
+      and charge.due >= license.floor
+      and if license.cap is some(cap) { charge.due <= cap }
+  }
+}
+
+// Each need is paid for, or else is truly reported as the supplier's or as nobody's.
+pub spec fn overlooks_nothing(design: Design, market: Market) -> Bool {
+  every need: Need {
+    if is_needed(design, market.sale, need) {
+      if comes_with_component(design, need) {
+        market.supplied.has(need)
+      } else if any license in design.licenses { offers(license, need) } {
+        any charge in market.charges { charge.pays_for.has(need) }
+      } else {
+        market.unlicensed.has(need)
+      }
+    }
+  }
+}
+
+pub spec fn is_needed(design: Design, sale: Sale, need: Need) -> Bool {
+  (need.country == sale.made_in or need.country == sale.sold_in)
+    and any feature in design.features {
+      any use in feature.uses { use.right == need.right and use.component == need.component }
+    }
+}
+
+pub spec fn comes_with_component(design: Design, need: Need) -> Bool {
+  any component in design.components {
+    component.name == need.component and any cover in component.supplier_covers {
+      cover.rights.has(need.right) and is_inside(need.country, cover.territory)
+    }
+  }
+}
+
+pub spec fn offers(license: License, need: Need) -> Bool {
+  is_inside(need.country, license.territory)
+    and (if license.components is some(components) { components.has(need.component) })
+    and any fee in license.fees { fee.rights.has(need.right) }
+}
+
+spec fn is_inside(country: Country, territory: Territory) -> Bool {
+  if territory is :countries(countries) { countries.has(country) }
+}
+
+pub spec fn has_sound_limits(licenses: [License]) -> Bool {
+  every license in licenses {
+    if license.cap is some(cap) { license.floor <= cap }
+  }
+}
