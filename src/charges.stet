@@ -63,6 +63,7 @@ spec fn is_charge(design: Design, covers: [Cover], charge: Charge) -> Bool {
   design.licenses.get(charge.position) is some(license)
     and charge.floor == license.floor <= charge.due
     and (if license.cap is some(cap) and license.floor <= cap { charge.due <= cap })
+    and charge.cuts.is_empty()
     and charge.pays_for.size > 0
     and every need: Need {
       charge.pays_for.has(need) == covers.has(Cover { need, provider: :license(charge.position) })

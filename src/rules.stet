@@ -1,7 +1,7 @@
 // What must hold of a market's bill. It calls nothing of the code that it judges.
 import ./charges { Charge }
 import ./coverage { Need }
-import ./design { Country, Design, License, Sale, Territory }
+import ./design { Country, Design, License, Reduction, Sale, Territory }
 import ./market { Market }
 
 pub spec fn is_fair(design: Design, market: Market) -> Bool {
@@ -9,6 +9,7 @@ pub spec fn is_fair(design: Design, market: Market) -> Bool {
     and pays_only_in_territory(design, market.sale, market.charges)
     and pays_for_nothing_twice(design, market.charges)
     and stays_within_limits(design, market.charges)
+    and cuts_follow_order(design.reductions, market.charges)
     and overlooks_nothing(design, market)
 }
 
@@ -49,6 +50,16 @@ pub spec fn stays_within_limits(design: Design, charges: [Charge]) -> Bool {
     design.licenses.get(charge.position) is some(license)
       and charge.due >= license.floor
       and if license.cap is some(cap) { charge.due <= cap }
+  }
+}
+
+// Each cut comes from a reduction on that license, and from a later one than the cut before it.
+pub spec fn cuts_follow_order(reductions: [Reduction], charges: [Charge]) -> Bool {
+  every charge in charges {
+    every at, cut in charge.cuts {
+      reductions.get(cut.step - 1)?.license == charge.license
+        and (at == 0 or charge.cuts[at - 1].step < cut.step)
+    }
   }
 }
 

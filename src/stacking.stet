@@ -2,14 +2,19 @@
 import ./charges { Charge, Cut }
 import ./design { Name, Reduction, Relief }
 import ./money { Amount, percent_of, total }
+import ./rules
 
 // Makes the reductions in order, so that each sees the amounts that the ones before it left.
 pub fn reduced(charges: [Charge], reductions: [Reduction], device_price: Amount) -> List<Charge> {
+  proved require every charge in charges { charge.cuts.is_empty() }
+
   claim if succeeds { only_lowered(charges, result) }
+  claim if succeeds { rules.cuts_follow_order(reductions, result) }
 
   var current = copy charges
   for at, reduction in reductions {
     invariant only_lowered(charges, current)
+    invariant rules.cuts_follow_order(reductions[..at], current)
 
     reduce(edit current, reduction, at + 1, device_price)
   }
@@ -27,6 +32,13 @@ pub spec fn only_lowered(before: [Charge], after: [Charge]) -> Bool {
 
 fn reduce(edit charges: [Charge], reduction: Reduction, step: Int, device_price: Amount) {
   claim only_lowered(old charges, charges)
+  claim every at, charge in charges {
+    charge.cuts == (old charges)[at].cuts
+      or (charge.license == reduction.license
+        and charge.cuts.last() is some(cut)
+        and cut.step == step
+        and charge.cuts == (old charges)[at].cuts + [cut])
+  }
 
   target = charges.find_where(charge => charge.license == reduction.license) else return
   others = charges.filter(charge => is_stacked_with(reduction, charge.license))
