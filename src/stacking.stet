@@ -41,8 +41,7 @@ fn reduce(edit charges: [Charge], reduction: Reduction, step: Int, device_price:
   }
 
   target = charges.find_where(charge => charge.license == reduction.license) else return
-  others = charges.filter(charge => is_stacked_with(reduction, charge.license))
-  stacked = total(others.map(charge => charge.due))
+  stacked = stacked_total(charges, reduction)
   if stacked == 0 { return }
 
   edit charge = charges[target]
@@ -51,6 +50,14 @@ fn reduce(edit charges: [Charge], reduction: Reduction, step: Int, device_price:
   taken = min(offered, max(charge.due - charge.floor, 0))
   charge.due -= taken
   charge.cuts.push(Cut { step, offered, taken })
+}
+
+fn stacked_total(charges: [Charge], reduction: Reduction) -> Amount {
+  total(charges.filter_map(charge => if is_stacked_with(reduction, charge.license) {
+    charge.due
+  } else {
+    none
+  }))
 }
 
 fn is_stacked_with(reduction: Reduction, license: Name) -> Bool {

@@ -1,0 +1,52 @@
+#!/usr/bin/env python3
+# Runs the built program on a design far larger than a real phone's, whose totals are known.
+import json
+import os
+import string
+import subprocess
+
+FEATURES, RIGHTS_PER_FEATURE, LICENSES, MARKETS, UNITS = 50, 6, 150, 200, 1_000_000
+
+countries = [a + b for a in string.ascii_uppercase for b in string.ascii_uppercase][:MARKETS]
+rights = [f"right {n}" for n in range(FEATURES * RIGHTS_PER_FEATURE)]
+
+# Each license sells two rights for 0.02, and every one of them is halved.
+design = {
+    "components": [{"name": f"part {n}", "price": 1} for n in range(FEATURES)],
+    "features": [
+        {
+            "name": f"feature {n}",
+            "adds": [f"part {n}"],
+            "uses": [
+                {"right": right, "component": f"part {n}"}
+                for right in rights[n * RIGHTS_PER_FEATURE:(n + 1) * RIGHTS_PER_FEATURE]
+            ],
+        }
+        for n in range(FEATURES)
+    ],
+    "sales": [
+        {"made_in": "CN", "sold_in": country, "units": UNITS, "device_price": 500}
+        for country in countries
+    ],
+    "licenses": [
+        {
+            "name": f"license {n}",
+            "pool": n % 10 == 0,
+            "territory": {"countries": countries},
+            "fees": [{"rights": rights[2 * n:2 * n + 2], "price": {"per_device": 0.02}}],
+        }
+        for n in range(LICENSES)
+    ],
+    "reductions": [
+        {"license": f"license {n}", "relief": {"percent_off": 50}} for n in range(LICENSES)
+    ],
+}
+
+run = subprocess.run(
+    [os.environ["PROGRAM"], "--json"],
+    input=json.dumps(design).encode(), stdout=subprocess.PIPE, check=True,
+)
+answer = json.loads(run.stdout)
+assert answer["per_device"] == 1.5, answer["per_device"]
+assert answer["total"] == 1.5 * MARKETS * UNITS, answer["total"]
+assert [saving["per_device"] for saving in answer["savings"]] == [0.03] * FEATURES
