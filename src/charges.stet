@@ -30,6 +30,7 @@ pub fn charges(design: Design, sale: Sale, covers: [Cover]) -> List<Charge> {
 
   var found = List<Charge>()
   for position, license in design.licenses {
+    // Each license before this one has its charge, if it provides anything.
     invariant are_charges_up_to(position, design, covers, found)
 
     pays_for = coverage.provided_by(covers, :license(position))

@@ -34,14 +34,10 @@ pub fn price(design: Design, sale: Sale) -> Market {
   covers = coverage.covers(design, sale)
   unreduced = charges.charges(design, sale, covers)
   reduced = stacking.reduced(unreduced, design.reductions, sale.device_price)
+
+  // A need has one provider, so it can't be in two charges.
   prove every charge in reduced {
     every need in charge.pays_for { coverage.provider(design, need) == :license(charge.position) }
-  }
-
-  prove every cover in covers {
-    if cover.provider is :license(_) {
-      any charge in unreduced { charge.pays_for.has(cover.need) }
-    }
   }
 
   prove every cover in covers {

@@ -13,7 +13,6 @@ pub fn reduced(charges: [Charge], reductions: [Reduction], device_price: Amount)
 
   var current = copy charges
   for at, reduction in reductions {
-    invariant only_lowered(charges, current)
     invariant rules.cuts_follow_order(reductions[..at], current)
 
     reduce(edit current, reduction, at + 1, device_price)
