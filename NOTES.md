@@ -25,3 +25,26 @@
 5. Reductions happen in the order that we stated, and never raise a royalty.
 6. No right that we use is overlooked: it's covered, paid for or reported as unlicensed.
 7. The totals add up, and a feature's saving is what the royalties really fall by without it.
+
+## Other rules
+
+- All money is in one currency, with up to six places. A percentage has up to four. More places are
+  refused, and so is a total over about 9.2 trillion.
+- Each percentage is rounded to the nearest millionth when it's taken, with a half going up. Totals
+  are exact from there. The overall cost and savings per device are averages, weighted by units and
+  rounded to the nearest millionth.
+- A license with nothing left to provide costs nothing, even if it has a floor.
+- A right that nobody offers in a country is reported as unlicensed, and adds no cost. It isn't an
+  error, since there may be no patent there.
+- Names are compared exactly. Rights aren't declared, so a misspelled one is a different right.
+- A country is any two capital letters. There are no regions, so "EU" doesn't include "DE".
+- A component that no feature adds is always in the device. One that several add stays until the
+  last of them is dropped. When it goes, so do other features' uses of rights on it.
+- A saving counts royalties alone, and assumes the same device prices and sales. It's negative if
+  dropping the feature loses a reduction that was worth more. Each feature is dropped on its own, so
+  savings don't add up.
+- A design is refused if it has an unknown field, two components, features or licenses of one name,
+  a reference to a component or license that isn't there, a right listed twice in one license, a
+  floor above its cap, a license stacked with itself, or no devices sold.
+- In the JSON output, a charge's `position` counts the design's licenses from 0, and a cut's `step`
+  counts its reductions from 1.
