@@ -30,9 +30,9 @@
 
 - All money is in one currency, with up to six places. A percentage has up to four. More places are
   refused, and so is a total over about 9.2 trillion.
-- Each percentage is rounded to the nearest millionth when it's taken, with a half going up. Totals
-  are exact from there. The overall cost and savings per device are averages, weighted by units and
-  rounded to the nearest millionth.
+- An amount that's worked out from a percentage is rounded to the nearest millionth, with a half
+  going up. Totals are exact from there. The overall cost and savings per device are averages,
+  weighted by units and rounded to the nearest millionth.
 - A license with nothing left to provide costs nothing, even if it has a floor.
 - A right that nobody offers in a country is reported as unlicensed, and adds no cost. It isn't an
   error, since there may be no patent there.
