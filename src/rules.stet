@@ -1,13 +1,14 @@
 // What must hold of a market's bill. It calls nothing of the code that it judges.
 import ./charges { Charge }
 import ./coverage { Need }
-import ./design { Country, Design, License, Reduction, Sale, Territory }
+import ./design { Country, Design, Fee, License, Reduction, Sale, Territory }
 import ./market { Market }
 
 pub spec fn is_fair(design: Design, market: Market) -> Bool {
   pays_each_license_once(design, market.charges)
     and pays_only_in_territory(design, market.sale, market.charges)
     and pays_for_nothing_twice(design, market.charges)
+    and pays_no_spare_fee(design, market.charges)
     and stays_within_limits(design, market.charges)
     and cuts_follow_order(design.reductions, market.charges)
     and overlooks_nothing(design, market)
@@ -42,6 +43,35 @@ pub spec fn pays_for_nothing_twice(design: Design, charges: [Charge]) -> Bool {
         and (license.is_pool
           or every pool in design.licenses { not (pool.is_pool and offers(pool, need)) })
     }
+  }
+}
+
+// Each fee that we pay buys something that no other charge's fees cover.
+pub spec fn pays_no_spare_fee(design: Design, charges: [Charge]) -> Bool {
+  every charge in charges {
+    design.licenses.get(charge.position) is some(license) and every bought in charge.pays_for {
+      any need in charge.pays_for {
+        has_one_fee_for(license, bought, need) and every other in charges {
+          other.position == charge.position or not is_covered_by(design, other, need)
+        }
+      }
+    }
+  }
+}
+
+// A charge pays the fee for each need that's listed under it, and those fees may cover more.
+spec fn is_covered_by(design: Design, charge: Charge, need: Need) -> Bool {
+  design.licenses.get(charge.position) is some(license)
+    and offers(license, need)
+    and any bought in charge.pays_for { has_one_fee_for(license, bought, need) }
+}
+
+// A share of components counts as a separate fee for each component.
+pub spec fn has_one_fee_for(license: License, one: Need, other: Need) -> Bool {
+  any fee in license.fees {
+    fee.rights.has(one.right)
+      and fee.rights.has(other.right)
+      and (fee.price is not :percent_of_components(_) or one.component == other.component)
   }
 }
 
@@ -106,5 +136,18 @@ spec fn is_inside(country: Country, territory: Territory) -> Bool {
 pub spec fn has_sound_limits(licenses: [License]) -> Bool {
   every license in licenses {
     if license.cap is some(cap) { license.floor <= cap }
+  }
+}
+
+// No right is in two of one license's fees, so only another license's can overlap with a fee.
+pub spec fn has_distinct_fees(licenses: [License]) -> Bool {
+  every license in licenses { share_no_right(license.fees) }
+}
+
+pub spec fn share_no_right(fees: [Fee]) -> Bool {
+  every at, fee in fees {
+    every earlier in 0..at {
+      every right in fee.rights { not fees[earlier].rights.has(right) }
+    }
   }
 }

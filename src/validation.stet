@@ -1,5 +1,5 @@
 // Refuses a design whose parts contradict each other, or name something that isn't there.
-import ./design { Design, License, Reduction }
+import ./design { Design, Fee, License, Reduction }
 import ./rules
 
 pub table Kind | noun: Str {
@@ -31,6 +31,7 @@ pub Mistake is Shown {
 
 pub fn validate(design: Design) {
   claim if succeeds { rules.has_sound_limits(design.licenses) }
+  claim if succeeds { rules.has_distinct_fees(design.licenses) }
 
   components = distinct_names(:component, design.components.map(component => component.name))
   _ = distinct_names(:feature, design.features.map(feature => feature.name))
@@ -47,6 +48,8 @@ pub fn validate(design: Design) {
 }
 
 fn check_license(license: License, components: Set<Text>) {
+  claim if succeeds { rules.share_no_right(license.fees) }
+
   if license.cap is some(cap) and license.floor > cap { fail Mistake.floor_above_cap(license.name) }
   if license.components is some(named) {
     check_known(:component, named, components, "license '{license.name}'")
@@ -55,6 +58,33 @@ fn check_license(license: License, components: Set<Text>) {
   // A right in two of a license's fees would be paid for twice.
   if first_repeat(license.fees.flat_map(fee => fee.rights)) is some(right) {
     fail Mistake.right_priced_twice(license.name, right)
+  }
+
+  proof shared_right_repeats(license.fees)
+}
+
+proof fn shared_right_repeats(fees: [Fee]) {
+  require has_no_repeat(fees.flat_map(fee => fee.rights))
+
+  claim rules.share_no_right(fees)
+
+  if fees.last() is some(last) {
+    earlier = fees[..fees.size - 1]
+    before = earlier.flat_map(fee => fee.rights)
+    all = fees.flat_map(fee => fee.rights)
+    prove all == before + last.rights
+    prove every at, right in before { all[at] == right }
+    prove every at, right in last.rights {
+      all[before.size + at] == right and not before.has(right)
+    }
+
+    shared_right_repeats(earlier)
+  }
+}
+
+spec fn has_no_repeat(names: [Text]) -> Bool {
+  every at, name in names {
+    every earlier in 0..at { names[earlier] != name }
   }
 }
 
@@ -76,6 +106,8 @@ fn check_known(kind: Kind, names: [Text], known: Set<Text>, place: Str) {
 }
 
 fn first_repeat(names: [Text]) -> Text? {
+  claim if result is none { has_no_repeat(names) }
+
   var seen = Set<Text>()
   for name in names {
     if seen.has(name) { return name }
