@@ -2,18 +2,7 @@
 
 ## Open questions about the spec
 
-1. **What does a license cost when only some of its rights are covered elsewhere?** Its terms
-   decide. A license has one or more fees, and each fee buys any or all of the rights that it lists.
-   A fee is dropped once none of its rights is left to pay for, and is never prorated. To have the
-   price fall right by right, give each right its own fee.
-2. **Who is paid when several licenses grant the same right?** Nobody, if the supplier covers it.
-   Otherwise the first pool in the list, and otherwise the first other license. The library doesn't
-   search for the cheapest choice, so an earlier license is paid even if a later one, which is due
-   for another right or country, would have granted its right too.
-3. **Does cover in the country of manufacture carry over to the country of sale?** No. A device
-   needs each right in both countries, and each is covered or paid for separately.
-4. **What is "the stated order" of reductions?** The order of the design's `reductions` list. Each
-   one sees the amounts that the ones before it left. They all come after floors and caps.
+None.
 
 ## Rules that must always hold
 
@@ -25,15 +14,37 @@
 5. Reductions happen in the order that we stated, and never raise a royalty.
 6. No right that we use is overlooked: it's covered, paid for or reported as unlicensed.
 7. The totals add up, and a feature's saving is what the royalties really fall by without it.
+8. We never pay a fee when all that we need from it is covered by suppliers and by the other fees
+   that we pay.
+9. Every right that we need, and that a license offers, is covered by its supplier or by a fee that
+   we pay.
 
 ## Other rules
 
+- When several licenses grant the same right, these steps decide who is paid. They add no fee, and
+  don't search for the cheapest set.
+  1. Each right that we need goes to the highest rank that offers it: the supplier, then pools, then
+     other licenses, each in list order. That license's fee for the right is due.
+  2. A fee that's due covers all its rights, in every country and on every component that its
+     license allows. But a `percent_of_components` fee counts as one fee for each component that
+     it's due on, and covers that component alone. Its amount is still rounded once.
+  3. From the lowest rank to the highest, a fee is struck out if the others still standing,
+     together, cover every right that we need from it. That goes for a pool's fee too.
+  4. Each right is listed under the highest-ranked license with a standing fee that covers it. So a
+     right that a pool offers may appear under an ordinary license, but never makes its fee due.
+  5. Floors, caps, reductions and savings follow from the standing fees. A license with none costs
+     nothing, even if it has a floor. It isn't listed, and earns no other license a reduction.
+- A fee buys any or all of the rights that it lists, and is never prorated when some are covered
+  elsewhere. To have the price fall right by right, give each right its own fee.
+- A device needs each right both where it's made and where it's sold. Cover in the country of
+  manufacture doesn't carry over to the country of sale.
+- Reductions are made in the order of the design's `reductions` list, after floors and caps. Each
+  one sees the amounts that the ones before it left.
 - All money is in one currency, with up to six places. A percentage has up to four. More places are
   refused, and so is a total over about 9.2 trillion.
 - An amount that's worked out from a percentage is rounded to the nearest millionth, with a half
   going up. Totals are exact from there. The overall cost and savings per device are averages,
   weighted by units and rounded to the nearest millionth.
-- A license with nothing left to provide costs nothing, even if it has a floor.
 - A right that nobody offers in a country is reported as unlicensed, and adds no cost. It isn't an
   error, since there may be no patent there.
 - Names are compared exactly. Rights aren't declared, so a misspelled one is a different right.
@@ -41,8 +52,8 @@
 - A component that no feature adds is always in the device. One that several add stays until the
   last of them is dropped. When it goes, so do other features' uses of rights on it.
 - A saving counts royalties alone, and assumes the same device prices and sales. It's negative if
-  dropping the feature loses a reduction that was worth more. Each feature is dropped on its own, so
-  savings don't add up.
+  dropping the feature loses a reduction that was worth more, or a fee that had struck out a dearer
+  one. Each feature is dropped on its own, so savings don't add up.
 - A design is refused if it has an unknown field, two components, features or licenses of one name,
   a reference to a component or license that isn't there, a right listed twice in one license, a
   floor above its cap, a license stacked with itself, or no devices sold.

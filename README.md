@@ -1,9 +1,9 @@
 # Camera module royalty stack
 
 A library that totals the technology royalties on a phone camera design, and a small command that
-drives it. It finds the licenses that apply in each market, removes the rights that a supplier or a
-pool already covers, and applies floors, caps and stacking reductions. It reports the cost per
-device, and the saving from dropping each feature.
+drives it. It finds the licenses that apply in each market, strikes out the fees whose rights a
+supplier or other fees already cover, and applies floors, caps and stacking reductions. It reports
+the cost per device, and the saving from dropping each feature.
 
     stet build                             # writes tmp/main
     tmp/main examples/phone.json           # prints the report in examples/phone.txt
@@ -63,14 +63,18 @@ something, and stops at the floor:
 | `ceiling` | lowers this royalty until it and the others come to no more than an amount |
 | `ceiling_percent` | the same, up to a share of the device's price |
 
-[NOTES.md](NOTES.md) has the choices made where the spec is silent.
+[NOTES.md](NOTES.md) says who is paid when licenses overlap, and has the smaller rules.
 
 ## What's proved, and what's only tested
 
 For every design that `assess` accepts, this is proved of each market's bill (src/rules.stet):
 
-- A right on a component in a country is never listed under two licenses, under any license if the
-  supplier covers it, or under an ordinary license if a pool offers it.
+- A right on a component in a country is never listed under two licenses, or under any license if
+  the supplier covers it.
+- Each fee with a right listed under it buys something that we need, and that neither a supplier nor
+  any other such fee covers.
+- Each of those fees is due by rank, so a right that a pool offers never makes an ordinary license's
+  fee due. A right is listed under the highest-ranked license that covers it with one of them.
 - A license is charged at most once per device, and only if it provides a right that the device
   uses, in a country of manufacture or sale that's in its territory.
 - A license that's charged costs no less than its floor and no more than its cap. No reduction
@@ -80,9 +84,10 @@ For every design that `assess` accepts, this is proved of each market's bill (sr
 - The cost per device is the sum of the charges, the market's total is that times its units, and
   the design's total is the sum of its markets'.
 
-The amounts of the fees and reductions are only tested, including that a fee counts only the rights
-listed under it, and that each reduction sees what the earlier ones left. So are the savings and the
-average cost. The tests use worked examples, and compare 2,000 random designs with a separate plain
-model. Which designs are accepted, the JSON and the printed report are only tested too.
+The amounts of the fees and reductions are only tested, including that a license's price counts just
+the fees and components with a right listed under them, and that each reduction sees what the
+earlier ones left. So are the savings and the average cost. The tests use worked examples, and
+compare 2,000 random designs with a separate plain model. Which designs are accepted, the JSON and
+the printed report are only tested too.
 
 A design with 50 features, 150 licenses and 200 markets takes about 5 seconds and 50 MB.

@@ -1,5 +1,6 @@
 // Decides who provides each right that a device needs: a supplier, one license, or nobody.
 import ./design { Component, Country, Design, License, Name, Sale }
+import ./overlaps
 import ./rules { comes_with_component, is_needed, offers }
 
 // The permission to use one right on one component in one country.
@@ -14,14 +15,32 @@ pub data Cover { need: Need, provider: Provider }
 
 // Lists each of a device's needs once, with its one provider.
 pub fn covers(design: Design, sale: Sale) -> List<Cover> {
-  claim every cover: Cover {
-    result.has(cover)
-      == (is_needed(design, sale, cover.need) and cover.provider == provider(design, cover.need))
+  claim every need: Need {
+    is_needed(design, sale, need) == any cover in result { cover.need == need }
   }
 
-  claim every cover in result { cover.provider == provider(design, cover.need) }
+  claim every at, cover in result {
+    every earlier in 0..at { result[earlier].need != cover.need }
+  }
 
-  needs(design, sale).map(need => Cover { need, provider: provider(design, need) })
+  claim every cover in result { can_provide(design, cover) }
+  claim if rules.has_distinct_fees(design.licenses) {
+    overlaps.every_fee_is_needed(design, result) and overlaps.are_listed_by_rank(design, result)
+  }
+
+  var listed = needs(design, sale).map(need => Cover { need, provider: first_choice(design, need) })
+  overlaps.strike_out(design, edit listed)
+  listed
+}
+
+pub spec fn can_provide(design: Design, cover: Cover) -> Bool {
+  (cover.provider is :supplier) == comes_with_component(design, cover.need)
+    and match cover.provider {
+      :supplier => true
+      :license(position) =>
+        design.licenses.get(position) is some(license) and offers(license, cover.need)
+      :nobody => every license in design.licenses { not offers(license, cover.need) }
+    }
 }
 
 pub fn provided_by(covers: [Cover], chosen: Provider) -> List<Need> {
@@ -35,6 +54,9 @@ pub fn provided_by(covers: [Cover], chosen: Provider) -> List<Need> {
 // A device needs its rights both where it's made and where it's sold.
 pub fn needs(design: Design, sale: Sale) -> List<Need> {
   claim every need: Need { result.has(need) == is_needed(design, sale, need) }
+  claim every at, need in result {
+    every earlier in 0..at { result[earlier] != need }
+  }
 
   var found = Set<Need>()
   for feature in design.features {
@@ -47,28 +69,14 @@ pub fn needs(design: Design, sale: Sale) -> List<Need> {
   found.keys()
 }
 
-pub fn provider(design: Design, need: Need) -> Provider {
+// Who would provide a need if no fee were struck out.
+pub fn first_choice(design: Design, need: Need) -> Provider {
   claim (result is :supplier) == comes_with_component(design, need)
   claim if result is :nobody {
     every license in design.licenses { not offers(license, need) }
   }
 
-  claim if result is :license(chosen) {
-    chosen < design.licenses.size and offers(design.licenses[chosen], need)
-  }
-
-  // A pool goes before any other license, and after that the order of the list decides.
-  claim if result is :license(chosen) {
-    every at, other in design.licenses {
-      if offers(other, need) {
-        if other.is_pool == design.licenses[chosen].is_pool {
-          chosen <= at
-        } else {
-          not other.is_pool
-        }
-      }
-    }
-  }
+  claim if result is :license(chosen) { rules.is_first_choice(design, chosen, need) }
 
   if is_supplied(design.components, need) { return :supplier }
   chosen = design.licenses.find_where(license => license.is_pool and grants(license, need))
@@ -88,6 +96,11 @@ fn is_supplied(components: [Component], need: Need) -> Bool {
 fn grants(license: License, need: Need) -> Bool {
   claim result == offers(license, need)
 
+  license.fees.any(fee => fee.rights.has(need.right)) and allows(license, need)
+}
+
+// Whether a license reaches a need's component and country, whatever the right.
+pub fn allows(license: License, need: Need) -> Bool {
   if license.components is some(components) and not components.has(need.component) { return false }
-  license.fees.any(fee => fee.rights.has(need.right)) and license.territory.includes(need.country)
+  license.territory.includes(need.country)
 }

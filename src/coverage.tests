@@ -23,23 +23,23 @@ test "a supplier covers only its own component, rights and territory" {
   design.components[1].supplier_covers = [
     SupplierCover { rights: ["ois"], territory: :countries(["VN"]) },
   ]
-  expect provider(design, ois("wide", "VN")) == :supplier
-  expect provider(design, ois("wide", "US")) == :license(0)
-  expect provider(design, ois("tele", "VN")) == :license(0)
-  expect provider(design, Need { right: "af", component: "wide", country: "VN" }) == :license(0)
+  expect first_choice(design, ois("wide", "VN")) == :supplier
+  expect first_choice(design, ois("wide", "US")) == :license(0)
+  expect first_choice(design, ois("tele", "VN")) == :license(0)
+  expect first_choice(design, Need { right: "af", component: "wide", country: "VN" }) == :license(0)
 }
 
 test "a pool goes first wherever it's listed, but only in its territory" {
   pool = License { ..steady(:countries(["US"])), name: "Pool", is_pool: true }
   design = phone([steady(:worldwide), pool])
-  expect provider(design, ois("wide", "US")) == :license(1)
-  expect provider(design, ois("wide", "VN")) == :license(0)
+  expect first_choice(design, ois("wide", "US")) == :license(1)
+  expect first_choice(design, ois("wide", "VN")) == :license(0)
 }
 
 test "of two licenses of one kind, the earlier is chosen" (is_pool: Bool) {
   license = License { ..steady(:worldwide), is_pool }
   design = phone([license, License { ..license, name: "Later" }])
-  expect provider(design, ois("wide", "US")) == :license(0)
+  expect first_choice(design, ois("wide", "US")) == :license(0)
 }
 
 test "what no license reaches has no provider" {

@@ -1,10 +1,13 @@
 // The royalties on one line of sales, whose devices are all made and sold in the same countries.
 import ./charges { Charge }
-import ./coverage { Need }
+import ./coverage { Cover, Need }
 import ./design { Design, Sale }
 import ./money { Amount }
+import ./overlaps
 import ./rules
 import ./stacking
+
+part proofs/market
 
 pub data Market {
   sale: Sale,
@@ -24,6 +27,8 @@ pub fn price(design: Design, sale: Sale) -> Market {
   claim if succeeds { rules.overlooks_nothing(design, result) }
   claim if succeeds and rules.has_distinct_fees(design.licenses) {
     rules.pays_no_spare_fee(design, result.charges)
+      and rules.pays_only_due_fees(design, result.charges)
+      and rules.lists_by_rank(design, result.charges)
   }
 
   claim if succeeds and rules.has_sound_limits(design.licenses) {
@@ -41,7 +46,9 @@ pub fn price(design: Design, sale: Sale) -> Market {
 
   // A need has one provider, so it can't be in two charges.
   prove every charge in reduced {
-    every need in charge.pays_for { coverage.provider(design, need) == :license(charge.position) }
+    every need: Need {
+      charge.pays_for.has(need) == covers.has(Cover { need, provider: :license(charge.position) })
+    }
   }
 
   prove every cover in covers {
@@ -50,6 +57,7 @@ pub fn price(design: Design, sale: Sale) -> Market {
     }
   }
 
+  proof fees_of_charges(design, covers, reduced)
   per_device = money.total(reduced.map(charge => charge.due))
   Market {
     sale,

@@ -1,6 +1,6 @@
-// Compares the library with a plain model, which calls none of its code. The model strikes rights
-// off a list as it goes through the suppliers, the pools and the other licenses.
-import ./design { Component, Design, License, Name, Sale, SupplierCover, Territory }
+// Compares the library with a plain model, which calls none of its code. The model finds the
+// fees that are due, rank by rank, and then tries each against all the others that still stand.
+import ./design { Component, Design, Fee, License, Name, Sale, SupplierCover, Territory }
 import ./money { Percent }
 import ./random_designs { design_from }
 import ./royalties
@@ -39,24 +39,61 @@ fn left_by_suppliers(design: Design, sale: Sale, dropped: Name?) -> List<Wanted>
   open
 }
 
-// Strikes off what the license grants. Returns its royalty, or none if it struck nothing off.
-fn buy(license: License, edit open: List<Wanted>, parts: [Component], sale: Sale) -> Int? {
+// A fee that's due. A share of components is one of these for each component that it's due on.
+data Owed { license: License, fee: Fee, component: Text? }
+
+fn is_granted(owed: Owed, wanted: Wanted) -> Bool {
+  owed.fee.rights.any(right => right == wanted.right)
+    and reaches(owed.license.territory, wanted.country)
+    and (owed.license.components?.any(name => name == wanted.component) else true)
+    and (owed.component else wanted.component) == wanted.component
+}
+
+// From the highest rank to the lowest.
+fn due_fees(design: Design, wants: [Wanted]) -> List<Owed> {
+  var open = copy wants, due = List<Owed>()
+  for license in design.licenses.sorted_by(each => not each.is_pool) {
+    for fee in license.fees {
+      candidates: List<Owed> = if fee.price is :percent_of_components(_) {
+        design.components.map(part => Owed { license, fee, component: part.name })
+      } else {
+        [Owed { license, fee, component: none }]
+      }
+
+      for owed in candidates {
+        if open.any(wanted => is_granted(owed, wanted)) { due.push(owed) }
+        open.retain(wanted => not is_granted(owed, wanted))
+      }
+    }
+  }
+
+  due
+}
+
+fn standing_fees(design: Design, wants: [Wanted]) -> List<Owed> {
+  due = due_fees(design, wants)
+  var standing = copy due
+  for owed in due.reversed() {
+    others = standing.filter(other => other != owed)
+    from_it = wants.filter(wanted => is_granted(owed, wanted))
+    if from_it.all(wanted => others.any(other => is_granted(other, wanted))) { standing = others }
+  }
+
+  standing
+}
+
+// A license's royalty before reductions, or none if it has no standing fee.
+fn royalty_of(license: License, standing: [Owed], parts: [Component], sale: Sale) -> Int? {
   var royalty: Int? = none
   for fee in license.fees {
-    bought = open.filter(wanted => {
-      fee.rights.any(right => right == wanted.right)
-        and reaches(license.territory, wanted.country)
-        and (license.components else parts.map(part => part.name)).any(c => c == wanted.component)
-    })
-
-    if bought.is_empty() { continue }
-    open.retain(wanted => not bought.has(wanted))
-    bought_for = parts.filter(part => bought.any(wanted => wanted.component == part.name))
+    paid = standing.filter(owed => owed.license == license and owed.fee == fee)
+    if paid.is_empty() { continue }
+    paid_on = parts.filter(part => paid.any(owed => owed.component == Text(part.name)))
     cost = match fee.price {
       :per_device(amount) => amount.units
       :percent_of_device(rate) => share(sale.device_price.units, rate)
       :percent_of_module(rate) => share(parts.sum(part => part.price.units), rate)
-      :percent_of_components(rate) => share(bought_for.sum(part => part.price.units), rate)
+      :percent_of_components(rate) => share(paid_on.sum(part => part.price.units), rate)
     }
 
     royalty = (royalty else 0) + cost
@@ -68,9 +105,10 @@ fn buy(license: License, edit open: List<Wanted>, parts: [Component], sale: Sale
 }
 
 fn bill(design: Design, sale: Sale, dropped: Name?) -> Map<Text, Int> {
-  var open = left_by_suppliers(design, sale, dropped), owed = Map<Text, Int>()
-  for license in design.licenses.sorted_by(each => not each.is_pool) {
-    if buy(license, edit open, fitted(design, dropped), sale) is some(royalty) {
+  standing = standing_fees(design, left_by_suppliers(design, sale, dropped))
+  var owed = Map<Text, Int>()
+  for license in design.licenses {
+    if royalty_of(license, standing, fitted(design, dropped), sale) is some(royalty) {
       owed[license.name] = royalty
     }
   }
@@ -127,6 +165,35 @@ test "every royalty, total and saving is the model's" {
 
   // The designs have to reach the cases that matter.
   expect cuts > 500 and cuts_held_by_floor > 100 and negative_savings > 10
+}
+
+test "each right is listed under the highest-ranked license whose standing fee covers it" {
+  var struck_out = 0, struck_out_of_pools = 0, struck_out_on_components = 0
+  for seed in 0..2000 {
+    design = design_from(u64(seed))
+    for market in royalties.assess(design).markets {
+      wants = left_by_suppliers(design, market.sale, none)
+      standing = standing_fees(design, wants)
+      expected = wants.filter_map(wanted => {
+        owed = try standing.first_where(each => is_granted(each, wanted))
+        (Text(owed.license.name), wanted)
+      })
+
+      listed = market.charges.flat_map(charge => charge.pays_for.map(need => {
+        wanted = Wanted { right: need.right, component: need.component, country: need.country }
+        (Text(charge.license), wanted)
+      }))
+
+      expect (seed, Set.of(listed)) == (seed, Set.of(expected))
+      gone = due_fees(design, wants).filter(owed => not standing.has(owed))
+      struck_out += gone.size
+      struck_out_of_pools += gone.count(owed => owed.license.is_pool)
+      struck_out_on_components += gone.count(owed => owed.component is not none)
+    }
+  }
+
+  // The designs have to reach the cases that matter.
+  expect struck_out > 500 and struck_out_of_pools > 100 and struck_out_on_components > 100
 }
 
 test "a right that the supplier covers costs the same as not using it" (seed: u64) {

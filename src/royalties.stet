@@ -15,7 +15,7 @@ pub data Assessment {
 }
 
 // How far the royalties fall if one feature is dropped. That's negative if they rise, as they can
-// when the feature's license was what earned a reduction on another.
+// when the feature's license was what earned a reduction on another, or covered a dearer fee.
 pub data Saving { feature: Name, total: Money, per_device: Money }
 
 pub Assessment is Json

@@ -9,6 +9,8 @@ pub spec fn is_fair(design: Design, market: Market) -> Bool {
     and pays_only_in_territory(design, market.sale, market.charges)
     and pays_for_nothing_twice(design, market.charges)
     and pays_no_spare_fee(design, market.charges)
+    and pays_only_due_fees(design, market.charges)
+    and lists_by_rank(design, market.charges)
     and stays_within_limits(design, market.charges)
     and cuts_follow_order(design.reductions, market.charges)
     and overlooks_nothing(design, market)
@@ -31,17 +33,13 @@ pub spec fn pays_only_in_territory(design: Design, sale: Sale, charges: [Charge]
   }
 }
 
-// What a charge buys isn't covered by the supplier or bought by another charge, and no pool offers
-// it unless the charge is a pool's.
+// What a charge buys isn't covered by the supplier or bought by another charge.
 pub spec fn pays_for_nothing_twice(design: Design, charges: [Charge]) -> Bool {
   every charge in charges {
-    design.licenses.get(charge.position) is some(license) and every need in charge.pays_for {
-      not comes_with_component(design, need)
-        and (every other in charges {
-          other.position == charge.position or not other.pays_for.has(need)
-        })
-        and (license.is_pool
-          or every pool in design.licenses { not (pool.is_pool and offers(pool, need)) })
+    every need in charge.pays_for {
+      not comes_with_component(design, need) and every other in charges {
+        other.position == charge.position or not other.pays_for.has(need)
+      }
     }
   }
 }
@@ -59,8 +57,47 @@ pub spec fn pays_no_spare_fee(design: Design, charges: [Charge]) -> Bool {
   }
 }
 
+// Each fee that we pay buys something for which its license is the first choice. So a right that a
+// pool offers never makes an ordinary license's fee due.
+pub spec fn pays_only_due_fees(design: Design, charges: [Charge]) -> Bool {
+  every charge in charges {
+    design.licenses.get(charge.position) is some(license) and every bought in charge.pays_for {
+      any need in charge.pays_for {
+        has_one_fee_for(license, bought, need) and is_first_choice(design, charge.position, need)
+      }
+    }
+  }
+}
+
+// A need is listed under the highest-ranked license whose paid fees cover it.
+pub spec fn lists_by_rank(design: Design, charges: [Charge]) -> Bool {
+  every charge in charges {
+    every need in charge.pays_for {
+      every other in charges {
+        not (is_covered_by(design, other, need)
+          and outranks(design, other.position, charge.position))
+      }
+    }
+  }
+}
+
+pub spec fn is_first_choice(design: Design, position: Int, need: Need) -> Bool {
+  design.licenses.get(position) is some(license)
+    and offers(license, need)
+    and every at, other in design.licenses {
+      not (offers(other, need) and outranks(design, at, position))
+    }
+}
+
+// A pool goes before any other license, and after that the order of the list decides.
+pub spec fn outranks(design: Design, one: Int, other: Int) -> Bool {
+  design.licenses.get(one) is some(first)
+    and design.licenses.get(other) is some(second)
+    and if first.is_pool == second.is_pool { one < other } else { first.is_pool }
+}
+
 // A charge pays the fee for each need that's listed under it, and those fees may cover more.
-spec fn is_covered_by(design: Design, charge: Charge, need: Need) -> Bool {
+pub spec fn is_covered_by(design: Design, charge: Charge, need: Need) -> Bool {
   design.licenses.get(charge.position) is some(license)
     and offers(license, need)
     and any bought in charge.pays_for { has_one_fee_for(license, bought, need) }

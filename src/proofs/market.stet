@@ -1,0 +1,39 @@
+part of market
+
+// What holds of the fees behind the covers holds of the charges that list them.
+proof fn fees_of_charges(design: Design, covers: [Cover], charges: [Charge]) {
+  require every charge in charges {
+    charge.position < design.licenses.size and every need: Need {
+      charge.pays_for.has(need) == covers.has(Cover { need, provider: :license(charge.position) })
+    }
+  }
+
+  claim if overlaps.every_fee_is_needed(design, covers) { rules.pays_no_spare_fee(design, charges) }
+  claim if overlaps.every_fee_is_needed(design, covers) {
+    rules.pays_only_due_fees(design, charges)
+  }
+
+  claim if overlaps.are_listed_by_rank(design, covers) { rules.lists_by_rank(design, charges) }
+
+  prove every charge in charges {
+    every need in charge.pays_for {
+      covers.has(Cover { need, provider: :license(charge.position) })
+    }
+  }
+
+  prove every charge in charges {
+    every cover in covers {
+      if cover.provider == :license(charge.position) { charge.pays_for.has(cover.need) }
+    }
+  }
+
+  prove every charge in charges {
+    every need: Need {
+      if rules.is_covered_by(design, charge, need) {
+        any cover in covers {
+          cover.provider == :license(charge.position) and overlaps.also_covers(design, cover, need)
+        }
+      }
+    }
+  }
+}

@@ -1,0 +1,106 @@
+// Why striking out fees leaves every need covered, and no fee to spare.
+part of overlaps
+
+spec fn is_fee_for(design: Design, id: FeeId, need: Need) -> Bool {
+  design.licenses.get(id.position) is some(license)
+    and license.fees.get(id.fee) is some(fee)
+    and offers(license, need)
+    and fee.rights.has(need.right)
+    and if fee.price is :percent_of_components(_) {
+      id.component == need.component
+    } else {
+      id.component is none
+    }
+}
+
+spec fn is_due(design: Design, cover: Cover, due: FeeId?) -> Bool {
+  if due is some(fee) {
+    cover.provider == :license(fee.position) and is_fee_for(design, fee, cover.need)
+  } else {
+    cover.provider is not :license(_)
+  }
+}
+
+spec fn is_met(design: Design, standing: Set<FeeId>, need: Need) -> Bool {
+  any fee in standing { is_fee_for(design, fee, need) }
+}
+
+// Some need made this fee due, and no other license's standing fee covers it.
+spec fn has_own_need(design: Design, ranked: [Cover], standing: Set<FeeId>, fee: FeeId) -> Bool {
+  any own in ranked { is_own_need(design, standing, fee, own) }
+}
+
+spec fn is_own_need(design: Design, standing: Set<FeeId>, fee: FeeId, own: Cover) -> Bool {
+  is_due(design, own, fee) and every other in standing {
+    if is_fee_for(design, other, own.need) { other.position == fee.position }
+  }
+}
+
+spec fn is_settled(design: Design, standing: Set<FeeId>, before: Cover, after: Cover) -> Bool {
+  after.need == before.need
+    and if before.provider is :license(_) {
+      after.provider is :license(position)
+        and (any fee in standing {
+          fee.position == position and is_fee_for(design, fee, after.need)
+        })
+        and every other in standing {
+          if is_fee_for(design, other, after.need) {
+            not outranks(design, other.position, position)
+          }
+        }
+    } else {
+      after.provider == before.provider
+    }
+}
+
+proof fn settled_covers(design: Design, standing: Set<FeeId>, before: [Cover], after: [Cover]) {
+  require are_first_choices(design, before) and after.size == before.size
+  require every fee in standing { has_own_need(design, before, standing, fee) }
+  require every at, cover in after { is_settled(design, standing, before[at], cover) }
+
+  claim only_moved(design, before, after)
+  claim if has_distinct_fees(design.licenses) { every_fee_is_needed(design, after) }
+  claim if has_distinct_fees(design.licenses) { are_listed_by_rank(design, after) }
+
+  if has_distinct_fees(design.licenses) {
+    prove every at, bought in after {
+      if bought.provider is :license(_) { is_fee_needed(design, after, bought) }
+    } by {
+      prove is_settled(design, standing, before[at], bought)
+      prove every fee in standing {
+        if bought.provider == :license(fee.position) and is_fee_for(design, fee, bought.need) {
+          is_fee_needed(design, after, bought)
+        }
+      } by {
+        prove every index, own in before {
+          if is_own_need(design, standing, fee, own) { is_fee_needed(design, after, bought) }
+        } by {
+          prove is_settled(design, standing, own, after[index])
+          prove after[index].provider == bought.provider
+          prove has_one_fee_for(design.licenses[fee.position], bought.need, own.need)
+          prove every other_at, other in after {
+            if also_covers(design, other, own.need) { other.provider == bought.provider }
+          } by {
+            prove is_settled(design, standing, before[other_at], other)
+            prove every theirs in standing {
+              if other.provider == :license(theirs.position)
+                  and is_fee_for(design, theirs, other.need) {
+                is_fee_for(design, theirs, own.need)
+              }
+            } by {
+              one_fee(design, theirs, other, own.need)
+            }
+          }
+        }
+      }
+    }
+  }
+}
+
+// The fee that's paid for a need is the only one of its license that lists that right.
+proof fn one_fee(design: Design, fee: FeeId, bought: Cover, need: Need) {
+  require has_distinct_fees(design.licenses)
+  require bought.provider == :license(fee.position) and is_fee_for(design, fee, bought.need)
+
+  claim also_covers(design, bought, need) == is_fee_for(design, fee, need)
+}
