@@ -28,8 +28,6 @@ pub fn strike_out(design: Design, edit covers: [Cover]) {
       is_settled(design, standing, (old covers)[done], covers[done])
     }
 
-    invariant every left in at..covers.size { covers[left] == (old covers)[left] }
-
     if due[at] is some(fee) and not standing.has(fee) {
       cover.provider = :license(best_cover(design, standing, cover.need).position)
     }
@@ -66,7 +64,6 @@ fn standing_fees(design: Design, covers: [Cover], due: [FeeId?]) -> Set<FeeId> {
 
   var order = List.filled_by(due.size, at => at)
   order.sort_by_int(at => if due[at] is some(fee) { rank(design, fee.position) } else { 0 })
-  prove every at in 0..due.size { order.has(at) }
 
   var standing = Set<FeeId>()
   for step, at in order {

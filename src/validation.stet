@@ -68,18 +68,7 @@ proof fn shared_right_repeats(fees: [Fee]) {
 
   claim rules.share_no_right(fees)
 
-  if fees.last() is some(last) {
-    earlier = fees[..fees.size - 1]
-    before = earlier.flat_map(fee => fee.rights)
-    all = fees.flat_map(fee => fee.rights)
-    prove all == before + last.rights
-    prove every at, right in before { all[at] == right }
-    prove every at, right in last.rights {
-      all[before.size + at] == right and not before.has(right)
-    }
-
-    shared_right_repeats(earlier)
-  }
+  if not fees.is_empty() { shared_right_repeats(fees[..fees.size - 1]) }
 }
 
 spec fn has_no_repeat(names: [Text]) -> Bool {

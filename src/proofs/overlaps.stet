@@ -62,45 +62,27 @@ proof fn settled_covers(design: Design, standing: Set<FeeId>, before: [Cover], a
   claim if has_distinct_fees(design.licenses) { every_fee_is_needed(design, after) }
   claim if has_distinct_fees(design.licenses) { are_listed_by_rank(design, after) }
 
+  // A need is listed under a standing fee. That fee's own need can only be listed there too, and
+  // every other listing stands on a fee that doesn't cover it.
   if has_distinct_fees(design.licenses) {
-    prove every at, bought in after {
+    prove every bought in after {
       if bought.provider is :license(_) { is_fee_needed(design, after, bought) }
     } by {
-      prove is_settled(design, standing, before[at], bought)
       prove every fee in standing {
         if bought.provider == :license(fee.position) and is_fee_for(design, fee, bought.need) {
           is_fee_needed(design, after, bought)
         }
       } by {
-        prove every index, own in before {
+        prove every own in before {
           if is_own_need(design, standing, fee, own) { is_fee_needed(design, after, bought) }
         } by {
-          prove is_settled(design, standing, own, after[index])
-          prove after[index].provider == bought.provider
-          prove has_one_fee_for(design.licenses[fee.position], bought.need, own.need)
           prove every other_at, other in after {
             if also_covers(design, other, own.need) { other.provider == bought.provider }
           } by {
             prove is_settled(design, standing, before[other_at], other)
-            prove every theirs in standing {
-              if other.provider == :license(theirs.position)
-                  and is_fee_for(design, theirs, other.need) {
-                is_fee_for(design, theirs, own.need)
-              }
-            } by {
-              one_fee(design, theirs, other, own.need)
-            }
           }
         }
       }
     }
   }
-}
-
-// The fee that's paid for a need is the only one of its license that lists that right.
-proof fn one_fee(design: Design, fee: FeeId, bought: Cover, need: Need) {
-  require has_distinct_fees(design.licenses)
-  require bought.provider == :license(fee.position) and is_fee_for(design, fee, bought.need)
-
-  claim also_covers(design, bought, need) == is_fee_for(design, fee, need)
 }
