@@ -124,3 +124,49 @@ test "a share of components is struck out one component at a time" {
   expect dues(design) == [("A", 0.16), ("B", 0.30)]
   expect royalties.assess(design).per_device == 0.46
 }
+
+test "two fees together strike out a third" {
+  uses = ["a", "b", "c", "d"].map(right => Use { ..shift, right })
+  design = camera(uses, [
+    flat_license("A", ["a", "b"], 1),
+    flat_license("B", ["a", "c"], 2),
+    flat_license("C", ["b", "d"], 3),
+  ])
+
+  expect dues(design) == [("B", 2), ("C", 3)]
+}
+
+test "a pool's right may move to an ordinary license, but never makes its fee due" {
+  licenses = [global(), pool(flat_license("Pool", ["lens shift"], 9))]
+  expect dues(camera([shift], licenses)) == [("Pool", 9)]
+
+  design = camera([shift], [global(), pool(home())])
+  expect listing(design, "lens shift") == ["Global in CN", "Global in US"]
+}
+
+test "a right whose fee is struck out goes to the highest rank that's left" {
+  uses = ["a", "b", "c"].map(right => Use { ..shift, right })
+  design = camera(uses, [
+    pool(flat_license("A", ["a"], 1)),
+    flat_license("B", ["a", "b"], 2),
+    pool(flat_license("C", ["a", "c"], 3)),
+  ])
+
+  expect dues(design) == [("B", 2), ("C", 3)]
+  expect listing(design, "a") == ["C in CN", "C in US"]
+}
+
+test "a share of several components is rounded once" {
+  var design = camera([shift, prism_shift], [by_components("A", ["lens shift"], 50)])
+  for edit component in design.components { component.price = 0.000001 }
+  expect dues(design) == [("A", 0.000001)]
+}
+
+test "dropping a feature can bring back a dearer fee, and so cost more" {
+  design = with_second_lens([
+    flat_license("A", ["lens shift"], 1),
+    flat_license("B", ["lens shift", "image fusion"], 0.25),
+  ])
+
+  expect savings(design) == [0, -0.75]
+}
