@@ -48,7 +48,7 @@ pub fn provided_by(covers: [Cover], chosen: Provider) -> List<Need> {
     result.has(need) == covers.has(Cover { need, provider: chosen })
   }
 
-  covers.filter(cover => cover.provider == chosen).map(cover => cover.need)
+  covers.filter_map(cover => if cover.provider == chosen { cover.need } else { none })
 }
 
 // A device needs its rights both where it's made and where it's sold.
