@@ -90,4 +90,4 @@ earlier ones left. So are the savings and the average cost. The tests use worked
 compare 2,000 random designs with a separate plain model. Which designs are accepted, the JSON and
 the printed report are only tested too.
 
-A design with 50 features, 150 licenses and 200 markets takes about 5 seconds and 50 MB.
+A design with 50 features, 150 licenses and 200 markets takes 5 to 10 seconds and about 75 MB.
