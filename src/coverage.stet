@@ -19,10 +19,7 @@ pub fn covers(design: Design, sale: Sale) -> List<Cover> {
     is_needed(design, sale, need) == any cover in result { cover.need == need }
   }
 
-  claim every at, cover in result {
-    every earlier in 0..at { result[earlier].need != cover.need }
-  }
-
+  claim have_distinct_needs(result)
   claim every cover in result { can_provide(design, cover) }
   claim if rules.has_distinct_fees(design.licenses) {
     overlaps.every_fee_is_needed(design, result) and overlaps.are_listed_by_rank(design, result)
@@ -31,6 +28,12 @@ pub fn covers(design: Design, sale: Sale) -> List<Cover> {
   var listed = needs(design, sale).map(need => Cover { need, provider: first_choice(design, need) })
   overlaps.strike_out(design, edit listed)
   listed
+}
+
+pub spec fn have_distinct_needs(covers: [Cover]) -> Bool {
+  every at, cover in covers {
+    every earlier in 0..at { covers[earlier].need != cover.need }
+  }
 }
 
 pub spec fn can_provide(design: Design, cover: Cover) -> Bool {
@@ -47,6 +50,8 @@ pub fn provided_by(covers: [Cover], chosen: Provider) -> List<Need> {
   claim every need: Need {
     result.has(need) == covers.has(Cover { need, provider: chosen })
   }
+
+  claim if have_distinct_needs(covers) { rules.has_no_repeat(result) }
 
   covers.filter_map(cover => if cover.provider == chosen { cover.need } else { none })
 }

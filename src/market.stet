@@ -25,6 +25,8 @@ pub fn price(design: Design, sale: Sale) -> Market {
   claim if succeeds { rules.pays_for_nothing_twice(design, result.charges) }
   claim if succeeds { rules.cuts_follow_order(design.reductions, result.charges) }
   claim if succeeds { rules.overlooks_nothing(design, result) }
+  claim if succeeds { rules.misreports_nothing(design, result) }
+  claim if succeeds { rules.lists_nothing_twice(result) }
   claim if succeeds and rules.has_distinct_fees(design.licenses) {
     rules.pays_no_spare_fee(design, result.charges)
       and rules.pays_only_due_fees(design, result.charges)

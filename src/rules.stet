@@ -14,6 +14,8 @@ pub spec fn is_fair(design: Design, market: Market) -> Bool {
     and stays_within_limits(design, market.charges)
     and cuts_follow_order(design.reductions, market.charges)
     and overlooks_nothing(design, market)
+    and misreports_nothing(design, market)
+    and lists_nothing_twice(market)
 }
 
 pub spec fn pays_each_license_once(design: Design, charges: [Charge]) -> Bool {
@@ -142,6 +144,36 @@ pub spec fn overlooks_nothing(design: Design, market: Market) -> Bool {
         market.unlicensed.has(need)
       }
     }
+  }
+}
+
+// Whatever is reported as the supplier's or as nobody's is needed, and really is so.
+pub spec fn misreports_nothing(design: Design, market: Market) -> Bool {
+  (every need in market.supplied {
+    is_needed(design, market.sale, need) and comes_with_component(design, need)
+  })
+    and every need in market.unlicensed {
+      is_needed(design, market.sale, need)
+        and not comes_with_component(design, need)
+        and every license in design.licenses { not offers(license, need) }
+    }
+}
+
+// No list repeats a need, and a need is only ever one of paid for, supplied and unlicensed.
+pub spec fn lists_nothing_twice(market: Market) -> Bool {
+  has_no_repeat(market.supplied)
+    and has_no_repeat(market.unlicensed)
+    and (every need in market.supplied { not market.unlicensed.has(need) })
+    and every charge in market.charges {
+      has_no_repeat(charge.pays_for) and every need in charge.pays_for {
+        not market.supplied.has(need) and not market.unlicensed.has(need)
+      }
+    }
+}
+
+pub spec fn has_no_repeat<T: Exact + Equal>(items: [T]) -> Bool {
+  every at, item in items {
+    every earlier in 0..at { items[earlier] != item }
   }
 }
 

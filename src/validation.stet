@@ -1,6 +1,6 @@
 // Refuses a design whose parts contradict each other, or name something that isn't there.
 import ./design { Design, Fee, License, Reduction }
-import ./rules
+import ./rules { has_no_repeat }
 
 pub table Kind | noun: Str {
   component    | "component"
@@ -69,12 +69,6 @@ proof fn shared_right_repeats(fees: [Fee]) {
   claim rules.share_no_right(fees)
 
   if not fees.is_empty() { shared_right_repeats(fees[..fees.size - 1]) }
-}
-
-spec fn has_no_repeat(names: [Text]) -> Bool {
-  every at, name in names {
-    every earlier in 0..at { names[earlier] != name }
-  }
 }
 
 fn check_reduction(reduction: Reduction, step: Int, licenses: Set<Text>) {
