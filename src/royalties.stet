@@ -21,6 +21,7 @@ pub data Saving { feature: Name, total: Money, per_device: Money }
 pub Assessment is Json
 
 pub fn assess(design: Design) -> Assessment {
+  claim (fails validation.Mistake) == not rules.is_sound(design)
   claim if succeeds { result.markets.map(each => each.sale) == design.sales }
   claim if succeeds {
     every each in result.markets { rules.is_fair(design, each) }

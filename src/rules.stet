@@ -1,8 +1,10 @@
 // What must hold of a market's bill. It calls nothing of the code that it judges.
 import ./charges { Charge }
 import ./coverage { Need }
-import ./design { Country, Design, Fee, License, Reduction, Sale, Territory }
+import ./design { Country, Design, Feature, Fee, License, Reduction, Sale, Territory }
 import ./market { Market }
+
+part rules/soundness
 
 pub spec fn is_fair(design: Design, market: Market) -> Bool {
   pays_each_license_once(design, market.charges)

@@ -30,6 +30,7 @@ pub Mistake is Shown {
 }
 
 pub fn validate(design: Design) {
+  claim succeeds == rules.is_sound(design)
   claim if succeeds { rules.has_sound_limits(design.licenses) }
   claim if succeeds { rules.has_distinct_fees(design.licenses) }
 
@@ -37,13 +38,28 @@ pub fn validate(design: Design) {
   _ = distinct_names(:feature, design.features.map(feature => feature.name))
   licenses = distinct_names(:license, design.licenses.map(license => license.name))
 
-  for feature in design.features {
+  prove every name: Text { components.has(name) == rules.has_component(design, name) }
+  prove every name: Text { licenses.has(name) == rules.has_license(design, name) }
+
+  for at, feature in design.features {
+    invariant every done in design.features[..at] { rules.is_sound_feature(design, done) }
+
     named = feature.adds + feature.uses.map(use => use.component)
     check_known(:component, named, components, "feature '{feature.name}'")
   }
 
-  for license in design.licenses { check_license(license, components) }
-  for at, reduction in design.reductions { check_reduction(reduction, at + 1, licenses) }
+  for at, license in design.licenses {
+    invariant every done in design.licenses[..at] { rules.is_sound_license(design, done) }
+
+    check_license(license, components)
+  }
+
+  for at, reduction in design.reductions {
+    invariant every done in design.reductions[..at] { rules.is_sound_reduction(design, done) }
+
+    check_reduction(reduction, at + 1, licenses)
+  }
+
   if design.sales.all(sale => sale.units == 0) { fail Mistake.no_devices_sold }
 }
 
@@ -78,21 +94,30 @@ fn check_reduction(reduction: Reduction, step: Int, licenses: Set<Text>) {
 }
 
 fn distinct_names(kind: Kind, names: [Text]) -> Set<Text> {
+  claim succeeds == has_no_repeat(names)
+  claim if succeeds {
+    every name: Text { result.has(name) == names.has(name) }
+  }
+
   if first_repeat(names) is some(name) { fail Mistake.repeated_name(kind, name) }
   Set.of(names)
 }
 
 fn check_known(kind: Kind, names: [Text], known: Set<Text>, place: Str) {
+  claim succeeds == every name in names { known.has(name) }
+
   for name in names {
     if not known.has(name) { fail Mistake.unknown_name(kind, name, place) }
   }
 }
 
 fn first_repeat(names: [Text]) -> Text? {
-  claim if result is none { has_no_repeat(names) }
+  claim (result is none) == has_no_repeat(names)
 
   var seen = Set<Text>()
-  for name in names {
+  for at, name in names {
+    invariant every each in seen { names[..at].has(each) }
+
     if seen.has(name) { return name }
     seen.add(name)
   }

@@ -1,0 +1,40 @@
+// Which designs are free of mistakes.
+part of rules
+
+pub spec fn is_sound(design: Design) -> Bool {
+  has_no_repeat(design.components.map(component => component.name))
+    and has_no_repeat(design.features.map(feature => feature.name))
+    and has_no_repeat(design.licenses.map(license => license.name))
+    and (every feature in design.features { is_sound_feature(design, feature) })
+    and (every license in design.licenses { is_sound_license(design, license) })
+    and (every reduction in design.reductions { is_sound_reduction(design, reduction) })
+    and any sale in design.sales { sale.units > 0 }
+}
+
+pub spec fn is_sound_feature(design: Design, feature: Feature) -> Bool {
+  (every name in feature.adds { has_component(design, name) })
+    and every use in feature.uses { has_component(design, use.component) }
+}
+
+pub spec fn is_sound_license(design: Design, license: License) -> Bool {
+  (if license.cap is some(cap) { license.floor <= cap })
+    and has_no_repeat(license.fees.flat_map(fee => fee.rights))
+    and if license.components is some(names) {
+      every name in names { has_component(design, name) }
+    }
+}
+
+pub spec fn is_sound_reduction(design: Design, reduction: Reduction) -> Bool {
+  has_license(design, reduction.license)
+    and if reduction.stacked_with is some(others) {
+      every other in others { has_license(design, other) and other != reduction.license }
+    }
+}
+
+pub spec fn has_component(design: Design, name: Text) -> Bool {
+  any component in design.components { component.name == name }
+}
+
+pub spec fn has_license(design: Design, name: Text) -> Bool {
+  any license in design.licenses { license.name == name }
+}
