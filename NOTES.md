@@ -44,7 +44,7 @@ None.
   refused, and so is a total over about 9.2 trillion.
 - An amount that's worked out from a percentage is rounded to the nearest millionth, with a half
   going up. Totals are exact from there. The overall cost and savings per device are averages,
-  weighted by units and rounded to the nearest millionth.
+  weighted by units and rounded to the nearest millionth, with a half going away from zero.
 - A right that nobody offers in a country is reported as unlicensed, and adds no cost. It isn't an
   error, since there may be no patent there.
 - Names are compared exactly. Rights aren't declared, so a misspelled one is a different right.

@@ -37,10 +37,7 @@ pub fn price(design: Design, sale: Sale) -> Market {
     rules.stays_within_limits(design, result.charges)
   }
 
-  claim if succeeds {
-    result.per_device.units == result.charges.sum(charge => charge.due.units)
-      and result.total.units == result.per_device.units * sale.units
-  }
+  claim if succeeds { rules.adds_up(result) }
 
   covers = coverage.covers(design, sale)
   unreduced = charges.charges(design, sale, covers)

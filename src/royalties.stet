@@ -27,8 +27,10 @@ pub fn assess(design: Design) -> Assessment {
     every each in result.markets { rules.is_fair(design, each) }
   }
 
+  claim if succeeds { result.total.units == rules.cost_of(result.markets) }
+  claim if succeeds { result.devices == rules.device_count(design) }
   claim if succeeds {
-    result.total.units == result.markets.sum(each => each.total.units)
+    rules.is_average(result.per_device, result.total, result.devices)
   }
 
   validation.validate(design)
@@ -52,10 +54,15 @@ fn total_of(markets: [Market]) -> Amount { money.total(markets.map(each => each.
 fn average(total: Money, devices: Int) -> Money {
   require devices > 0
 
+  claim rules.is_average(result, total, devices)
+
   total.div(devices, :half_up)
 }
 
 fn devices_sold(design: Design) -> Int {
+  claim fails == (rules.device_count(design) > Int.max_value())
+  claim if succeeds { result == rules.device_count(design) }
+
   var devices = 0
   for sale in design.sales {
     devices = devices.checked_add(sale.units) else fail TooLarge {}

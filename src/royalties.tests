@@ -86,3 +86,13 @@ test "dropping a feature can lose a reduction, and so cost more" {
   design.reductions = [Reduction { license: "Steady", relief: :percent_off(50) }]
   expect savings(design) == [-1.5, 2, 0]
 }
+
+test "an average that's half way between two millionths goes away from zero" {
+  steady = License { ..flat_license("Steady", ["ois"], 0.000002), territory: :countries(["US"]) }
+  sharp = License { ..flat_license("Sharp", ["af"], 0.000001), territory: :countries(["US"]) }
+  var design = phone([steady, sharp])
+  design.sales = [sale("VN", "US"), sale("VN", "IN")]
+  design.reductions = [Reduction { license: "Steady", relief: :percent_off(100) }]
+  expect assess(design).per_device == 0.000001
+  expect savings(design) == [-0.000001, 0, 0]
+}

@@ -3,8 +3,9 @@ import ./charges { Charge }
 import ./coverage { Need }
 import ./design { Country, Design, Feature, Fee, License, Reduction, Sale, Territory }
 import ./market { Market }
+import ./money { Money }
 
-part rules/soundness
+part rules/soundness, rules/totals
 
 pub spec fn is_fair(design: Design, market: Market) -> Bool {
   pays_each_license_once(design, market.charges)
@@ -18,6 +19,7 @@ pub spec fn is_fair(design: Design, market: Market) -> Bool {
     and overlooks_nothing(design, market)
     and misreports_nothing(design, market)
     and lists_nothing_twice(market)
+    and adds_up(market)
 }
 
 pub spec fn pays_each_license_once(design: Design, charges: [Charge]) -> Bool {
