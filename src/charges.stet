@@ -28,10 +28,17 @@ pub fn charges(design: Design, sale: Sale, covers: [Cover]) -> List<Charge> {
     are_charges_up_to(design.licenses.size, design, covers, result)
   }
 
+  claim if succeeds and rules.has_sound_limits(design.licenses) {
+    rules.charges_the_fees(design, sale, result)
+  }
+
   var found = List<Charge>()
   for position, license in design.licenses {
     // Each license before this one has its charge, if it provides anything.
     invariant are_charges_up_to(position, design, covers, found)
+    invariant if rules.has_sound_limits(design.licenses) {
+      rules.charges_the_fees(design, sale, found)
+    }
 
     pays_for = coverage.provided_by(covers, :license(position))
     if pays_for.is_empty() { continue }
@@ -74,8 +81,15 @@ spec fn is_charge(design: Design, covers: [Cover], charge: Charge) -> Bool {
 
 // Each fee is due once, however many of the needs it meets.
 fn total_fees(license: License, needs: [Need], components: [Component], sale: Sale) -> Amount {
+  claim if succeeds {
+    result.units == rules.fees_for(license, needs, components, sale)
+  }
+
   var amounts = List<Amount>()
-  for fee in license.fees {
+  for at, fee in license.fees {
+    invariant amounts.sum(amount => amount.units)
+      == license.fees[..at].sum(done => rules.cost_of_fee(done, needs, components, sale))
+
     met = needs.filter(need => fee.rights.has(need.right))
     if not met.is_empty() { amounts.push(fee_amount(fee.price, met, components, sale)) }
   }
@@ -84,6 +98,10 @@ fn total_fees(license: License, needs: [Need], components: [Component], sale: Sa
 }
 
 fn fee_amount(price: Price, needs: [Need], components: [Component], sale: Sale) -> Amount {
+  claim if succeeds {
+    result.units == rules.cost_at(price, needs, components, sale)
+  }
+
   match price {
     :per_device(amount) => amount
     :percent_of_device(percent) => percent_of(sale.device_price, percent)
@@ -96,11 +114,17 @@ fn fee_amount(price: Price, needs: [Need], components: [Component], sale: Sale) 
 }
 
 fn total_price(components: [Component]) -> Amount {
+  claim if succeeds { result.units == rules.price_of(components) }
+
   total(components.map(component => component.price))
 }
 
 fn within_limits(fees: Amount, license: License) -> Amount {
   claim result >= license.floor
+  claim if (license.cap else license.floor) >= license.floor {
+    result.units == rules.limited(fees.units, license)
+  }
+
   claim if license.cap is some(cap) and license.floor <= cap { result <= cap }
 
   max(license.floor, min(fees, license.cap else fees))

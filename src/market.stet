@@ -34,7 +34,8 @@ pub fn price(design: Design, sale: Sale) -> Market {
   }
 
   claim if succeeds and rules.has_sound_limits(design.licenses) {
-    rules.stays_within_limits(design, result.charges)
+    rules.charges_the_fees(design, sale, result.charges)
+      and rules.stays_within_limits(design, result.charges)
   }
 
   claim if succeeds { rules.adds_up(result) }

@@ -1,11 +1,13 @@
 // What must hold of a market's bill. It calls nothing of the code that it judges.
 import ./charges { Charge }
 import ./coverage { Need }
-import ./design { Country, Design, Feature, Fee, License, Reduction, Sale, Territory }
+import ./design {
+  Component, Country, Design, Feature, Fee, License, Price, Reduction, Sale, Territory,
+}
 import ./market { Market }
-import ./money { Money }
+import ./money { Money, Percent }
 
-part rules/soundness, rules/totals
+part rules/fees, rules/soundness, rules/totals
 
 pub spec fn is_fair(design: Design, market: Market) -> Bool {
   pays_each_license_once(design, market.charges)
@@ -14,6 +16,7 @@ pub spec fn is_fair(design: Design, market: Market) -> Bool {
     and pays_no_spare_fee(design, market.charges)
     and pays_only_due_fees(design, market.charges)
     and lists_by_rank(design, market.charges)
+    and charges_the_fees(design, market.sale, market.charges)
     and stays_within_limits(design, market.charges)
     and cuts_follow_order(design.reductions, market.charges)
     and overlooks_nothing(design, market)

@@ -21,11 +21,13 @@ pub fn reduced(charges: [Charge], reductions: [Reduction], device_price: Amount)
   current
 }
 
-// The same licenses are paid for the same needs. None costs more, or has sunk below its floor.
+// The same licenses are paid for the same needs. None costs more, or has sunk below its floor,
+// and its cuts account for all that it lost.
 pub spec fn only_lowered(before: [Charge], after: [Charge]) -> Bool {
   after.size == before.size and every at, charge in after {
     charge == Charge { ..before[at], cuts: charge.cuts, due: charge.due }
       and min(before[at].floor, before[at].due) <= charge.due <= before[at].due
+      and rules.before_cuts(charge) == rules.before_cuts(before[at])
   }
 }
 
