@@ -36,6 +36,11 @@ pub fn price(design: Design, sale: Sale) -> Market {
   claim if succeeds and rules.has_sound_limits(design.licenses) {
     rules.charges_the_fees(design, sale, result.charges)
       and rules.stays_within_limits(design, result.charges)
+      and rules.raises_no_royalty(design, sale, result.charges)
+  }
+
+  claim if succeeds and rules.has_distinct_names(design.licenses) {
+    rules.makes_every_reduction(design.reductions, sale.device_price, result.charges)
   }
 
   claim if succeeds { rules.adds_up(result) }

@@ -2,12 +2,13 @@
 import ./charges { Charge }
 import ./coverage { Need }
 import ./design {
-  Component, Country, Design, Feature, Fee, License, Price, Reduction, Sale, Territory,
+  Component, Country, Design, Feature, Fee, License, Name, Price, Reduction, Relief, Sale,
+  Territory,
 }
 import ./market { Market }
 import ./money { Money, Percent }
 
-part rules/fees, rules/soundness, rules/totals
+part rules/fees, rules/reductions, rules/soundness, rules/totals
 
 pub spec fn is_fair(design: Design, market: Market) -> Bool {
   pays_each_license_once(design, market.charges)
@@ -19,6 +20,8 @@ pub spec fn is_fair(design: Design, market: Market) -> Bool {
     and charges_the_fees(design, market.sale, market.charges)
     and stays_within_limits(design, market.charges)
     and cuts_follow_order(design.reductions, market.charges)
+    and makes_every_reduction(design.reductions, market.sale.device_price, market.charges)
+    and raises_no_royalty(design, market.sale, market.charges)
     and overlooks_nothing(design, market)
     and misreports_nothing(design, market)
     and lists_nothing_twice(market)
@@ -207,6 +210,10 @@ pub spec fn offers(license: License, need: Need) -> Bool {
 
 spec fn is_inside(country: Country, territory: Territory) -> Bool {
   if territory is :countries(countries) { countries.has(country) }
+}
+
+pub spec fn has_distinct_names(licenses: [License]) -> Bool {
+  has_no_repeat(licenses.map(license => license.name))
 }
 
 pub spec fn has_sound_limits(licenses: [License]) -> Bool {

@@ -2,7 +2,7 @@
 import ./charges { Charge, Cut }
 import ./design { Name, Reduction, Relief }
 import ./money { Amount, percent_of, total }
-import ./rules
+import ./rules { after_reduction, after_reductions, as_billed }
 
 // Makes the reductions in order, so that each sees the amounts that the ones before it left.
 pub fn reduced(charges: [Charge], reductions: [Reduction], device_price: Amount) -> List<Charge> {
@@ -10,15 +10,30 @@ pub fn reduced(charges: [Charge], reductions: [Reduction], device_price: Amount)
 
   claim if succeeds { only_lowered(charges, result) }
   claim if succeeds { rules.cuts_follow_order(reductions, result) }
+  claim if succeeds and have_distinct_licenses(charges) {
+    rules.makes_every_reduction(reductions, device_price, result)
+  }
 
   var current = copy charges
   for at, reduction in reductions {
     invariant rules.cuts_follow_order(reductions[..at], current)
+    invariant only_lowered(charges, current)
+    invariant if have_distinct_licenses(charges) {
+      current.map(as_billed)
+        == after_reductions(charges.map(as_billed), reductions[..at], device_price)
+    }
 
     reduce(edit current, reduction, at + 1, device_price)
   }
 
+  prove current.map(rules.unreduced) == charges.map(as_billed)
   current
+}
+
+pub spec fn have_distinct_licenses(charges: [Charge]) -> Bool {
+  every at, charge in charges {
+    every earlier in 0..at { charges[earlier].license != charge.license }
+  }
 }
 
 // The same licenses are paid for the same needs. None costs more, or has sunk below its floor,
@@ -41,6 +56,11 @@ fn reduce(edit charges: [Charge], reduction: Reduction, step: Int, device_price:
         and charge.cuts == (old charges)[at].cuts + [cut])
   }
 
+  claim if succeeds and have_distinct_licenses(old charges) {
+    charges.map(as_billed)
+      == after_reduction((old charges).map(as_billed), reduction, step, device_price)
+  }
+
   target = charges.find_where(charge => charge.license == reduction.license) else return
   stacked = stacked_total(charges, reduction)
   if stacked == 0 { return }
@@ -54,6 +74,10 @@ fn reduce(edit charges: [Charge], reduction: Reduction, step: Int, device_price:
 }
 
 fn stacked_total(charges: [Charge], reduction: Reduction) -> Amount {
+  claim if succeeds {
+    result.units == rules.stacked_cost(charges.map(as_billed), reduction)
+  }
+
   total(charges.filter_map(charge => if is_stacked_with(reduction, charge.license) {
     charge.due
   } else {
@@ -70,6 +94,10 @@ fn is_stacked_with(reduction: Reduction, license: Name) -> Bool {
 }
 
 fn relief_amount(relief: Relief, due: Amount, stacked: Amount, device_price: Amount) -> Amount {
+  claim if succeeds {
+    result.units == rules.relief_offered(relief, due.units, stacked.units, device_price)
+  }
+
   match relief {
     :percent_off(percent) => percent_of(due, percent)
     :offset_percent(percent) => percent_of(stacked, percent)

@@ -4,7 +4,7 @@ part of rules
 pub spec fn is_sound(design: Design) -> Bool {
   has_no_repeat(design.components.map(component => component.name))
     and has_no_repeat(design.features.map(feature => feature.name))
-    and has_no_repeat(design.licenses.map(license => license.name))
+    and has_distinct_names(design.licenses)
     and (every feature in design.features { is_sound_feature(design, feature) })
     and (every license in design.licenses { is_sound_license(design, license) })
     and (every reduction in design.reductions { is_sound_reduction(design, reduction) })
