@@ -50,7 +50,8 @@ None.
 - Names are compared exactly. Rights aren't declared, so a misspelled one is a different right.
 - A country is any two capital letters. There are no regions, so "EU" doesn't include "DE".
 - A component that no feature adds is always in the device. One that several add stays until the
-  last of them is dropped. When it goes, so do other features' uses of rights on it.
+  last of them is dropped. When it goes, so do other features' uses of rights on it, and licenses
+  stop naming it. A license that named no other component is then for none.
 - A saving counts royalties alone, and assumes the same device prices and sales. It's negative if
   dropping the feature loses a reduction that was worth more, or a fee that had struck out a dearer
   one. Each feature is dropped on its own, so savings don't add up.

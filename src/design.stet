@@ -73,13 +73,19 @@ pub License is Json { is_pool as "pool" }
 pub fn Design.from_json(source: [u8]) -> Design { json.decode_strict<Design>(source) }
 
 // The components that only this feature adds go with it, and so does every use of a right on them.
+// Licenses stop naming them, or the design that's left would be refused.
 pub fn Design.without(self, feature: Name) -> Design {
   var kept = @features.filter(each => each.name != feature)
   still_added = Set.of(kept.flat_map(each => each.adds))
   removed = Set.of(@features.flat_map(each => each.adds)).difference(still_added)
   for edit each in kept { each.uses.retain(use => not removed.has(use.component)) }
+  var licenses = copy @licenses
+  for edit license in licenses {
+    if edit license.components is some(named) { named.retain(name => not removed.has(name)) }
+  }
+
   components = @components.filter(component => not removed.has(component.name))
-  Design { ..self, components, features: kept }
+  Design { ..self, components, features: kept, licenses }
 }
 
 pub fn Territory.includes(self, country: Country) -> Bool {

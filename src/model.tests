@@ -216,3 +216,11 @@ test "a second license for the same rights adds nothing" (seed: u64) {
   design.licenses += design.licenses.map(license => License { ..license, name: "{license.name}2" })
   expect royalties.assess(design) == before
 }
+
+test "a saving is the difference between two assessments" (seed: u64) {
+  design = design_from(seed)
+  assessment = royalties.assess(design)
+  for saving in assessment.savings {
+    expect saving.total == assessment.total - royalties.assess(design.without(saving.feature)).total
+  }
+}

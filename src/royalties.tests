@@ -96,3 +96,14 @@ test "an average that's half way between two millionths goes away from zero" {
   expect assess(design).per_device == 0.000001
   expect savings(design) == [-0.000001, 0, 0]
 }
+
+test "a design can be assessed without a feature whose component a license names" {
+  design = phone([
+    License { ..flat_license("Steady", ["ois"], 1), components: ["tele"] },
+    License { ..flat_license("Sharp", ["af"], 0.5), components: ["tele", "wide"] },
+  ])
+
+  expect assess(design).total == 150
+  expect assess(design).savings[2].total == 100
+  expect assess(design.without("second lens")).total == 50
+}
