@@ -1,6 +1,7 @@
 // What the design team supplies: features, components, sales and license terms.
 import json { Json }
 import ./money { Amount, Percent, Units }
+import ./rules
 
 pub type Name = Text where not it.is_blank(), "can't be blank"
 
@@ -75,10 +76,20 @@ pub fn Design.from_json(source: [u8]) -> Design { json.decode_strict<Design>(sou
 // The components that only this feature adds go with it, and so does every use of a right on them.
 // Licenses stop naming them, or the design that's left would be refused.
 pub fn Design.without(self, feature: Name) -> Design {
+  claim rules.is_without(self, feature, result)
+
   var kept = @features.filter(each => each.name != feature)
   still_added = Set.of(kept.flat_map(each => each.adds))
   removed = Set.of(@features.flat_map(each => each.adds)).difference(still_added)
-  for edit each in kept { each.uses.retain(use => not removed.has(use.component)) }
+  prove every name: Name { removed.has(name) == not rules.stays(self, feature, name) }
+
+  spec whole = kept
+  for at, edit each in kept {
+    invariant every done in 0..at { kept[done] == rules.feature_left(self, feature, whole[done]) }
+
+    each.uses.retain(use => not removed.has(use.component))
+  }
+
   var licenses = copy @licenses
   for edit license in licenses {
     if edit license.components is some(named) { named.retain(name => not removed.has(name)) }

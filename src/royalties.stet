@@ -6,6 +6,8 @@ import ./money { Amount, Money, TooLarge }
 import ./rules
 import ./validation
 
+part proofs/royalties
+
 pub data Assessment {
   markets: List<Market>,  // one for each line of sales
   devices: Int,
@@ -33,19 +35,61 @@ pub fn assess(design: Design) -> Assessment {
     rules.is_average(result.per_device, result.total, result.devices)
   }
 
+  claim if succeeds {
+    result.savings.map(saving => saving.feature) == design.features.map(feature => feature.name)
+  }
+
+  claim if succeeds {
+    every saving in result.savings { rules.is_saving(design, result.total, saving) }
+  }
+
+  // The whole design and each smaller one are priced in the same way.
+  claim if succeeds {
+    price_markets(design) returns bills and bills == result.markets
+  }
+
+  claim if succeeds {
+    every at, saving in result.savings {
+      price_markets(design.without(design.features[at].name)) returns rest
+        and saving.total.units == result.total.units - rules.cost_of(rest)
+    }
+  }
+
   validation.validate(design)
   devices = devices_sold(design)
   markets = price_markets(design)
   total = total_of(markets)
-  savings = design.features.map(feature => {
-    saved = total - total_of(price_markets(design.without(feature.name)))
-    Saving { feature: feature.name, total: saved, per_device: average(saved, devices) }
-  })
-
+  savings = design.features.map(feature => saving_from(design, feature.name, total, devices))
   Assessment { markets, devices, total, per_device: average(total, devices), savings }
 }
 
+// A saving is what you'd find by assessing the design again without the feature.
+pub proof fn saving_is_the_difference(design: Design, at: Size) {
+  require at < design.features.size
+
+  claim if assess(design) returns whole
+      and assess(design.without(design.features[at].name)) returns rest {
+    whole.savings[at].total.units == whole.total.units - rest.total.units
+  }
+}
+
+fn saving_from(design: Design, feature: Name, total: Amount, devices: Int) -> Saving {
+  proved require rules.is_sound(design) and devices == rules.device_count(design)
+
+  claim if succeeds {
+    result.feature == feature and rules.is_saving(design, total, result)
+  }
+
+  smaller = design.without(feature)
+  proof stays_sound(design, feature, smaller)
+  saved = total - total_of(price_markets(smaller))
+  Saving { feature, total: saved, per_device: average(saved, devices) }
+}
+
 fn price_markets(design: Design) -> List<Market> {
+  claim if succeeds and rules.is_sound(design) { rules.are_fair_bills(design, result) }
+
+  proof validation.sound_licenses(design)
   design.sales.map(sale => market.price(design, sale))
 }
 

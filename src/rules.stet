@@ -7,8 +7,15 @@ import ./design {
 }
 import ./market { Market }
 import ./money { Money, Percent }
+import ./royalties { Saving }
 
-part rules/fees, rules/reductions, rules/soundness, rules/totals
+part rules/fees, rules/reductions, rules/savings, rules/soundness, rules/totals
+
+// There's one bill for each line of sales, in the same order.
+pub spec fn are_fair_bills(design: Design, markets: [Market]) -> Bool {
+  markets.map(market => market.sale) == design.sales
+    and every market in markets { is_fair(design, market) }
+}
 
 pub spec fn is_fair(design: Design, market: Market) -> Bool {
   pays_each_license_once(design, market.charges)

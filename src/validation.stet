@@ -79,6 +79,19 @@ fn check_license(license: License, components: Set<Text>) {
   proof shared_right_repeats(license.fees)
 }
 
+// A sound design meets the conditions in the claims on a market's price.
+pub proof fn sound_licenses(design: Design) {
+  claim if rules.is_sound(design) {
+    rules.has_sound_limits(design.licenses) and rules.has_distinct_fees(design.licenses)
+  }
+
+  if rules.is_sound(design) {
+    prove every license in design.licenses { rules.share_no_right(license.fees) } by {
+      shared_right_repeats(license.fees)
+    }
+  }
+}
+
 proof fn shared_right_repeats(fees: [Fee]) {
   require has_no_repeat(fees.flat_map(fee => fee.rights))
 
