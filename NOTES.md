@@ -41,7 +41,8 @@ None.
 - Reductions are made in the order of the design's `reductions` list, after floors and caps. Each
   one sees the amounts that the ones before it left.
 - All money is in one currency, with up to six places. A percentage has up to four. More places are
-  refused, and so is a total over about 9.2 trillion.
+  refused, and so is a total over about 9.2 trillion. That includes a sum on the way to the answer,
+  such as a license's fees before its cap, or the total without a feature.
 - An amount that's worked out from a percentage is rounded to the nearest millionth, with a half
   going up. Totals are exact from there. The overall cost and savings per device are averages,
   weighted by units and rounded to the nearest millionth, with a half going away from zero.

@@ -2,7 +2,9 @@
 import ./coverage { Cover, Need }
 import ./design { Component, Design, License, Name, Price, Sale }
 import ./money { Amount, percent_of, total }
-import ./rules
+import ./rules { most_for_license }
+
+part proofs/charges
 
 // What one license costs on one device.
 pub data Charge {
@@ -32,12 +34,22 @@ pub fn charges(design: Design, sale: Sale, covers: [Cover]) -> List<Charge> {
     rules.charges_the_fees(design, sale, result)
   }
 
+  claim if rules.fees_fit(design, sale) { succeeds }
+  claim if succeeds and rules.has_sound_limits(design.licenses) {
+    result.sum(charge => charge.due.units) <= rules.most_per_device(design, sale)
+  }
+
   var found = List<Charge>()
   for position, license in design.licenses {
     // Each license before this one has its charge, if it provides anything.
     invariant are_charges_up_to(position, design, covers, found)
     invariant if rules.has_sound_limits(design.licenses) {
       rules.charges_the_fees(design, sale, found)
+    }
+
+    invariant if rules.has_sound_limits(design.licenses) {
+      found.sum(charge => charge.due.units)
+        <= design.licenses[..position].sum(done => most_for_license(done, design.components, sale))
     }
 
     pays_for = coverage.provided_by(covers, :license(position))
@@ -85,6 +97,12 @@ fn total_fees(license: License, needs: [Need], components: [Component], sale: Sa
     result.units == rules.fees_for(license, needs, components, sale)
   }
 
+  claim if succeeds { result.units <= rules.list_price(license, components, sale) }
+  claim if fails {
+    max(rules.price_of(components), rules.list_price(license, components, sale)) > Int.max_value()
+  }
+
+  proof within_list_price(license, needs, components, sale)
   var amounts = List<Amount>()
   for at, fee in license.fees {
     invariant amounts.sum(amount => amount.units)
@@ -102,6 +120,8 @@ fn fee_amount(price: Price, needs: [Need], components: [Component], sale: Sale) 
     result.units == rules.cost_at(price, needs, components, sale)
   }
 
+  claim if fails { rules.price_of(components) > Int.max_value() }
+
   match price {
     :per_device(amount) => amount
     :percent_of_device(percent) => percent_of(sale.device_price, percent)
@@ -114,6 +134,7 @@ fn fee_amount(price: Price, needs: [Need], components: [Component], sale: Sale) 
 }
 
 fn total_price(components: [Component]) -> Amount {
+  claim fails == (rules.price_of(components) > Int.max_value())
   claim if succeeds { result.units == rules.price_of(components) }
 
   total(components.map(component => component.price))

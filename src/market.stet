@@ -37,6 +37,7 @@ pub fn price(design: Design, sale: Sale) -> Market {
     rules.charges_the_fees(design, sale, result.charges)
       and rules.stays_within_limits(design, result.charges)
       and rules.raises_no_royalty(design, sale, result.charges)
+      and rules.stays_under_list_prices(design, result)
   }
 
   claim if succeeds and rules.has_distinct_names(design.licenses) {
@@ -44,6 +45,7 @@ pub fn price(design: Design, sale: Sale) -> Market {
   }
 
   claim if succeeds { rules.adds_up(result) }
+  claim if rules.is_sound(design) and rules.market_fits(design, sale) { succeeds }
 
   covers = coverage.covers(design, sale)
   unreduced = charges.charges(design, sale, covers)

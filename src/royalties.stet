@@ -24,6 +24,8 @@ pub Assessment is Json
 
 pub fn assess(design: Design) -> Assessment {
   claim (fails validation.Mistake) == not rules.is_sound(design)
+  claim if rules.is_sound(design) and rules.surely_fits(design) { succeeds }
+
   claim if succeeds { result.markets.map(each => each.sale) == design.sales }
   claim if succeeds {
     every each in result.markets { rules.is_fair(design, each) }
@@ -80,8 +82,11 @@ fn saving_from(design: Design, feature: Name, total: Amount, devices: Int) -> Sa
     result.feature == feature and rules.is_saving(design, total, result)
   }
 
+  claim if rules.surely_fits(design) { succeeds }
+
   smaller = design.without(feature)
   proof stays_sound(design, feature, smaller)
+  proof still_fits(design, feature, smaller)
   saved = total - total_of(price_markets(smaller))
   Saving { feature, total: saved, per_device: average(saved, devices) }
 }
@@ -89,8 +94,14 @@ fn saving_from(design: Design, feature: Name, total: Amount, devices: Int) -> Sa
 fn price_markets(design: Design) -> List<Market> {
   claim if succeeds and rules.is_sound(design) { rules.are_fair_bills(design, result) }
 
+  claim if rules.is_sound(design) and rules.surely_fits(design) {
+    succeeds and rules.cost_of(result) <= Int.max_value()
+  }
+
   proof validation.sound_licenses(design)
-  design.sales.map(sale => market.price(design, sale))
+  markets = design.sales.map(sale => market.price(design, sale))
+  proof within_list_prices(design, markets)
+  markets
 }
 
 fn total_of(markets: [Market]) -> Amount { money.total(markets.map(each => each.total)) }

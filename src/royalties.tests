@@ -107,3 +107,53 @@ test "a design can be assessed without a feature whose component a license names
   expect assess(design).savings[2].total == 100
   expect assess(design.without("second lens")).total == 50
 }
+
+const largest: Amount = 9_223_372_036_854.775807
+
+fn one_phone(licenses: [License]) -> Design {
+  Design { ..phone(licenses), sales: [Sale { ..sale("VN", "US"), units: 1 }] }
+}
+
+test "the largest total is accepted, and a millionth more is refused" {
+  steady = flat_license("Steady", ["ois"], largest)
+  expect assess(one_phone([steady])).per_device == largest
+  expect savings(one_phone([steady])) == [0, largest, 0]
+  expect assess(one_phone([steady, flat_license("Sharp", ["af"], 0.000001)])) fails TooLarge {}
+}
+
+test "fees that we don't pay, and prices that aren't a base, can't be too large" {
+  var design = one_phone([
+    flat_license("Struck out", ["ois"], largest),
+    flat_license("Both", ["af", "ois"], 1),
+    flat_license("Unused", ["hdr"], largest),
+  ])
+
+  design.components[0].price = largest
+  expect assess(design).total == 1
+}
+
+test "a sum on the way to a total has to fit too" {
+  var capped = License { ..flat_license("Both", ["ois"], largest), cap: 2 }
+  expect assess(one_phone([capped])).total == 2
+  capped.fees.push(Fee { rights: ["af"], price: :percent_of_module(1) })
+  expect assess(one_phone([capped])) fails TooLarge {}
+
+  var dear_module = one_phone([License { ..capped, fees: capped.fees[1..] }])
+  expect assess(dear_module).total == 0.3
+  dear_module.components[0].price = largest
+  expect assess(dear_module) fails TooLarge {}
+
+  var stacked =
+    one_phone([flat_license("Steady", ["ois"], largest), flat_license("Sharp", ["af"], 1)])
+  stacked.reductions = [Reduction { license: "Steady", relief: :ceiling(5) }]
+  expect assess(stacked) fails TooLarge {}
+}
+
+test "the total without a feature has to fit too" {
+  var design =
+    one_phone([flat_license("Steady", ["ois"], largest), flat_license("Sharp", ["af"], 1)])
+  design.reductions = [Reduction { license: "Steady", relief: :percent_off(100) }]
+  expect savings(design) == [-9_223_372_036_853.775807, 0, 0]
+  design.sales[0].units = 2
+  expect assess(design) fails TooLarge {}
+}

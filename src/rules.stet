@@ -9,7 +9,7 @@ import ./market { Market }
 import ./money { Money, Percent }
 import ./royalties { Saving }
 
-part rules/fees, rules/reductions, rules/savings, rules/soundness, rules/totals
+part rules/fees, rules/reductions, rules/savings, rules/sizes, rules/soundness, rules/totals
 
 // There's one bill for each line of sales, in the same order.
 pub spec fn are_fair_bills(design: Design, markets: [Market]) -> Bool {
@@ -33,6 +33,7 @@ pub spec fn is_fair(design: Design, market: Market) -> Bool {
     and misreports_nothing(design, market)
     and lists_nothing_twice(market)
     and adds_up(market)
+    and stays_under_list_prices(design, market)
 }
 
 pub spec fn pays_each_license_once(design: Design, charges: [Charge]) -> Bool {

@@ -14,10 +14,16 @@ pub fn reduced(charges: [Charge], reductions: [Reduction], device_price: Amount)
     rules.makes_every_reduction(reductions, device_price, result)
   }
 
+  claim if succeeds { total_due(result) <= total_due(charges) }
+  claim if total_due(charges) <= Int.max_value() and reductions.all(is_stacked_with_others) {
+    succeeds
+  }
+
   var current = copy charges
   for at, reduction in reductions {
     invariant rules.cuts_follow_order(reductions[..at], current)
     invariant only_lowered(charges, current)
+    invariant total_due(current) <= total_due(charges)
     invariant if have_distinct_licenses(charges) {
       current.map(as_billed)
         == after_reductions(charges.map(as_billed), reductions[..at], device_price)
@@ -28,6 +34,12 @@ pub fn reduced(charges: [Charge], reductions: [Reduction], device_price: Amount)
 
   prove current.map(rules.unreduced) == charges.map(as_billed)
   current
+}
+
+pub spec fn total_due(charges: [Charge]) -> Int { charges.sum(charge => charge.due.units) }
+
+pub spec fn is_stacked_with_others(reduction: Reduction) -> Bool {
+  not rules.stacks_with(reduction, reduction.license)
 }
 
 pub spec fn have_distinct_licenses(charges: [Charge]) -> Bool {
@@ -61,6 +73,11 @@ fn reduce(edit charges: [Charge], reduction: Reduction, step: Int, device_price:
       == after_reduction((old charges).map(as_billed), reduction, step, device_price)
   }
 
+  claim total_due(charges) <= total_due(old charges)
+  claim if total_due(old charges) <= Int.max_value() and is_stacked_with_others(reduction) {
+    succeeds
+  }
+
   target = charges.find_where(charge => charge.license == reduction.license) else return
   stacked = stacked_total(charges, reduction)
   if stacked == 0 { return }
@@ -78,11 +95,23 @@ fn stacked_total(charges: [Charge], reduction: Reduction) -> Amount {
     result.units == rules.stacked_cost(charges.map(as_billed), reduction)
   }
 
-  total(charges.filter_map(charge => if is_stacked_with(reduction, charge.license) {
+  claim if total_due(charges) <= Int.max_value() { succeeds }
+  claim if succeeds {
+    every charge in charges {
+      rules.stacks_with(reduction, charge.license)
+        or result.units + charge.due.units <= total_due(charges)
+    }
+  }
+
+  prove rules.stacked_cost(charges.map(as_billed), reduction) <= total_due(charges)
+  dues = charges.filter_map(charge => if is_stacked_with(reduction, charge.license) {
     charge.due
   } else {
     none
-  }))
+  })
+
+  prove dues.sum(due => due.units) == rules.stacked_cost(charges.map(as_billed), reduction)
+  total(dues)
 }
 
 fn is_stacked_with(reduction: Reduction, license: Name) -> Bool {
