@@ -23,6 +23,8 @@ pub data Saving { feature: Name, total: Money, per_device: Money }
 pub Assessment is Json
 
 pub fn assess(design: Design) -> Assessment {
+  claim never panics
+  claim terminates
   claim (fails validation.Mistake) == not rules.is_sound(design)
   claim if rules.is_sound(design) and rules.surely_fits(design) { succeeds }
 
