@@ -25,6 +25,40 @@ test "a design is read exactly" {
   ]
 }
 
+test "every kind of price and relief is read as the README spells it" {
+  design = Design.from_json(`
+    {
+      "components": [], "features": [], "sales": [],
+      "licenses": [{"name": "A", "territory": "worldwide", "components": [], "fees": [
+        {"rights": [], "price": {"per_device": 1}},
+        {"rights": [], "price": {"percent_of_device": 2}},
+        {"rights": [], "price": {"percent_of_module": 3}},
+        {"rights": [], "price": {"percent_of_components": 4}}]}],
+      "reductions": [
+        {"license": "A", "relief": {"ceiling_percent": 1}},
+        {"license": "A", "relief": {"percent_off": 2}, "stacked_with": []},
+        {"license": "A", "relief": {"ceiling": 3}, "stacked_with": ["B"]},
+        {"license": "A", "relief": {"offset_percent": 4}}]
+    }
+    `)
+
+  expect design.licenses[0].fees.map(fee => fee.price)
+    == [:per_device(1), :percent_of_device(2), :percent_of_module(3), :percent_of_components(4)]
+
+  // An empty list means none of them, and a missing one means all.
+  expect design.licenses[0].components?.size == 0
+  expect design.reductions == [
+    Reduction { license: "A", stacked_with: none, relief: :ceiling_percent(1) },
+    Reduction { license: "A", stacked_with: [], relief: :percent_off(2) },
+    Reduction { license: "A", stacked_with: ["B"], relief: :ceiling(3) },
+    Reduction { license: "A", stacked_with: none, relief: :offset_percent(4) },
+  ]
+}
+
+test "a term that's given twice is refused" {
+  expect refusal(`"cap"`, `"cap": 9, "cap"`).starts_with(`"licenses[0].cap": `)
+}
+
 test "a value that makes no sense is refused, with its place" {
   expect refusal("2.5", "-2.5") == `"components[0].price": must be at least 0`
   expect refusal("0.25", "100.01")

@@ -24,6 +24,38 @@ test "the example's figures, worked out by hand" with scenarios {
   })
 }
 
+test "the JSON has every part of the assessment" with scenarios {
+  with_tool(() => {
+    answer = json.parse(run_command("--json phone.json").stdout)
+    expect answer.at("devices").json() == "5000000"
+    expect answer.at("total").json() == "4700000.000000"
+    expect answer.at("savings").item(1).json()
+      == `{"feature":"stabilization","total":433800.000000,"per_device":0.086760}`
+
+    india = json.parse(`
+      {
+        "sale": {"made_in": "IN", "sold_in": "IN", "units": 3000000, "device_price": 349.000000},
+        "charges": [
+          {"license": "Steadyshift", "position": 0,
+            "pays_for": [{"right": "gyro control", "component": "actuator", "country": "IN"}],
+            "fees": 0.120000, "floor": 0.000000, "cuts": [], "due": 0.120000},
+          {"license": "Periscope", "position": 2,
+            "pays_for": [{"right": "folded optics", "component": "tele lens", "country": "IN"}],
+            "fees": 0.628200, "floor": 0.600000,
+            "cuts": [{"step": 2, "offered": 0.060000, "taken": 0.028200}], "due": 0.600000}],
+        "supplied": [
+          {"right": "phase autofocus", "component": "sensor", "country": "IN"},
+          {"right": "lens shift", "component": "actuator", "country": "IN"}],
+        "unlicensed": [{"right": "image fusion", "component": "sensor", "country": "IN"}],
+        "per_device": 0.720000,
+        "total": 2160000.000000
+      }
+      `)
+
+    expect answer.at("markets").item(1).json() == india.json()
+  })
+}
+
 test "the example's report" with scenarios {
   with_tool(() => {
     expect run_command("phone.json") == CommandResult { stdout: example_report }

@@ -1,4 +1,4 @@
-import ./design { License }
+import ./design { License, Reduction }
 import ./samples { flat_license, phone }
 
 expect figure(0) == "0.00"
@@ -10,6 +10,22 @@ test "a fee that's raised to the floor says so" {
   shown = text(royalties.assess(design))
   expect shown.contains("  Both: 2.00 (fees 1.00; raised to the floor of 2.00)\n")
   expect shown.ends_with("Royalties on 100 devices: 2.00 per device, 200.00 in all\n")
+}
+
+test "several reductions are shown in order, and a loss as a negative saving" {
+  steady = License { ..flat_license("Steady", ["ois"], 5), floor: 1.75, cap: 4 }
+  var design = phone([steady, flat_license("Sharp", ["af"], 0.5)])
+  design.reductions = [
+    Reduction { license: "Steady", relief: :percent_off(50) },
+    Reduction { license: "Steady", relief: :ceiling(9) },
+    Reduction { license: "Steady", relief: :offset_percent(100) },
+  ]
+
+  lines = text(royalties.assess(design)).lines().map(line => Text(line))
+  expect lines[1]
+    == "  Steady: 1.75 (fees 5.00; capped at 4.00; reduction 1 takes 2.00; "
+      + "reduction 3 takes 0.25 and stops at the floor)"
+  expect lines.has("  autofocus                -1.75  -175.00")
 }
 
 test "a name can't forge a line or steer the terminal" {
