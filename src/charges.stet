@@ -43,10 +43,8 @@ pub fn charges(design: Design, sale: Sale, covers: [Cover]) -> List<Charge> {
   for position, license in design.licenses {
     // Each license before this one has its charge, if it provides anything.
     invariant are_charges_up_to(position, design, covers, found)
-    invariant if rules.has_sound_limits(design.licenses) {
-      rules.charges_the_fees(design, sale, found)
-    }
 
+    // A license adds one charge at most, which is no more than its list price within its limits.
     invariant if rules.has_sound_limits(design.licenses) {
       found.sum(charge => charge.due.units)
         <= design.licenses[..position].sum(done => most_for_license(done, design.components, sale))

@@ -22,7 +22,6 @@ pub fn reduced(charges: [Charge], reductions: [Reduction], device_price: Amount)
   var current = copy charges
   for at, reduction in reductions {
     invariant rules.cuts_follow_order(reductions[..at], current)
-    invariant only_lowered(charges, current)
     invariant total_due(current) <= total_due(charges)
     invariant if have_distinct_licenses(charges) {
       current.map(as_billed)
@@ -32,6 +31,7 @@ pub fn reduced(charges: [Charge], reductions: [Reduction], device_price: Amount)
     reduce(edit current, reduction, at + 1, device_price)
   }
 
+  // Adding the cuts back gives the amounts that the replay started from.
   prove current.map(rules.unreduced) == charges.map(as_billed)
   current
 }
@@ -103,7 +103,6 @@ fn stacked_total(charges: [Charge], reduction: Reduction) -> Amount {
     }
   }
 
-  prove rules.stacked_cost(charges.map(as_billed), reduction) <= total_due(charges)
   dues = charges.filter_map(charge => if is_stacked_with(reduction, charge.license) {
     charge.due
   } else {

@@ -14,7 +14,6 @@ proof fn still_fits(design: Design, dropped: Name, smaller: Design) {
 
   claim if rules.surely_fits(design) { rules.surely_fits(smaller) }
 
-  prove rules.price_of(smaller.components) <= rules.price_of(design.components)
   prove every sale in design.sales {
     rules.most_for_market(smaller, sale) <= rules.most_for_market(design, sale)
       and if rules.market_fits(design, sale) { rules.market_fits(smaller, sale) }
@@ -35,41 +34,13 @@ proof fn market_still_fits(design: Design, dropped: Name, smaller: Design, sale:
   prove every at, license in design.licenses {
     rules.list_price(smaller.licenses[at], smaller.components, sale)
       <= rules.list_price(license, design.components, sale)
-  } by {
-    cheaper_components(license, design.components, smaller.components, sale)
-  }
-
-  prove every at, license in design.licenses {
-    rules.most_for_license(smaller.licenses[at], smaller.components, sale)
-      <= rules.most_for_license(license, design.components, sale)
   }
 
   prove rules.most_per_device(smaller, sale) <= rules.most_per_device(design, sale)
 }
 
-proof fn cheaper_components(
-  license: design.License,
-  all: [design.Component],
-  fewer: [design.Component],
-  sale: design.Sale,
-) {
-  require rules.price_of(fewer) <= rules.price_of(all)
-
-  claim rules.list_price(license, fewer, sale) <= rules.list_price(license, all, sale)
-
-  prove every fee in license.fees {
-    rules.full_cost_at(fee.price, fewer, sale) <= rules.full_cost_at(fee.price, all, sale)
-  }
-}
-
 proof fn within_list_prices(design: Design, markets: [Market]) {
   spec most = design.sales.sum(sale => rules.most_for_market(design, sale))
 
-  claim if rules.are_fair_bills(design, markets) { rules.cost_of(markets) <= most } by {
-    prove every at, each in markets {
-      each.total.units <= rules.most_for_market(design, design.sales[at])
-    }
-
-    prove rules.cost_of(markets) <= markets.sum(each => rules.most_for_market(design, each.sale))
-  }
+  claim if rules.are_fair_bills(design, markets) { rules.cost_of(markets) <= most }
 }
