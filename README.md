@@ -16,7 +16,8 @@ read, and 3 if its output was lost.
 
 `royalties.assess` takes a `Design` (src/design.stet), which you can build in code or read from
 JSON. It fails with a `validation.Mistake` if the design contradicts itself, and with
-`money.TooLarge` if a total overflows. From a file in src/:
+`money.TooLarge` if a total overflows. `design.without(feature)` gives the design that a saving is
+measured against, which you can assess too. From a file in src/:
 
 ```stet
 import io
@@ -67,27 +68,53 @@ something, and stops at the floor:
 
 ## What's proved, and what's only tested
 
-For every design that `assess` accepts, this is proved of each market's bill (src/rules.stet):
+These are claims on `assess`, in the terms of src/rules.stet and src/rules/. For every design that
+it accepts, this is proved of who is paid in each market:
 
-- A right on a component in a country is never listed under two licenses, or under any license if
-  the supplier covers it.
+- Every right that the device uses is listed exactly once for its component and country: as the
+  supplier's if that covers it, or else under a license if any offers it, or else as unlicensed.
+  Nothing else is listed.
 - Each fee with a right listed under it buys something that we need, and that neither a supplier nor
   any other such fee covers.
 - Each of those fees is due by rank, so a right that a pool offers never makes an ordinary license's
   fee due. A right is listed under the highest-ranked license that covers it with one of them.
 - A license is charged at most once per device, and only if it provides a right that the device
   uses, in a country of manufacture or sale that's in its territory.
-- A license that's charged costs no less than its floor and no more than its cap. No reduction
-  raises it, and its reductions are listed in the stated order.
-- Every right that the device uses is listed: as the supplier's, under a license if any offers it,
-  or else as unlicensed.
-- The cost per device is the sum of the charges, the market's total is that times its units, and
-  the design's total is the sum of its markets'.
 
-The amounts of the fees and reductions are only tested, including that a license's price counts just
-the fees and components with a right listed under them, and that each reduction sees what the
-earlier ones left. So are the savings and the average cost. The tests use worked examples, and
-compare 2,000 random designs with a separate plain model. Which designs are accepted, the JSON and
-the printed report are only tested too.
+This is proved of the amounts, to the millionth:
+
+- A license's fees are those with a right listed under them, each counted once at its price. A share
+  of components counts just the components on which its rights are listed.
+- What's due is those fees, brought within the floor and the cap, less the cuts that are listed. It's
+  never below the floor or above the cap, or more than it would be with no reductions.
+- The cuts are exactly those that come of making every reduction in the stated order, across all the
+  licenses, with each seeing what the earlier ones left.
+- A market's cost per device is the sum of its charges, and its total is that times its units. The
+  design's total is the sum of its markets', and its cost per device is the rounded average.
+- Each feature has one saving. It's the total less that of the design without the feature, whose
+  bills keep all these rules too, and its figure per device is the rounded average. All that goes
+  with a feature is the components that it alone adds, and every mention of them.
+
+This is proved of which designs are accepted:
+
+- `assess` fails with a `Mistake` exactly when the design has one that NOTES.md lists, other than an
+  unknown field, which only JSON can have.
+- It accepts any other design that's small enough. It's enough that the devices number at most 9.2
+  quintillion, and that each of these is at most 9.2 trillion: the components' total price, each
+  license's fees before its cap, and the royalties, per device and in all, if every license were
+  paid for all its fees in every market with no reductions.
+- It always ends, and doesn't panic, unless memory runs out.
+
+The proofs start at a `Design` and stop at an `Assessment`, and they trust Stet's standard library.
+These are only tested:
+
+- Reading and writing JSON, the printed report, and the command's options and exit codes.
+- Which mistake a refusal names, and its words.
+- Whether a design that's beyond those sizes is accepted or refused as too large. If it's accepted,
+  all of the above still holds.
+
+In case a rule itself is misstated, the tests also use worked examples, and compare 2,000 random
+designs with a separate plain model. That an amount isn't negative, a percentage is 0 to 100, a name
+isn't blank and a country is two capitals is checked as a design is read or built.
 
 A design with 50 features, 150 licenses and 200 markets takes 5 to 10 seconds and about 75 MB.
