@@ -12,8 +12,8 @@ None.
 3. We pay for a license once per device, however many features, components or countries need it.
 4. A license that applies never costs less than its floor or more than its cap, whatever reduces it.
 5. Reductions happen in the order that we stated, and never raise a royalty.
-6. No right that we use is overlooked: it's reported as just one of covered, paid for and unlicensed.
-   No other right is reported.
+6. No right that we use is overlooked: it's reported as just one of covered, paid for and
+   unlicensed. No other right is reported.
 7. The totals add up, and a feature's saving is what the royalties really fall by without it.
 8. We never pay a fee when all that we need from it is covered by suppliers and by the other fees
    that we pay.

@@ -85,8 +85,8 @@ This is proved of the amounts, to the millionth:
 
 - A license's fees are those with a right listed under them, each counted once at its price. A share
   of components counts just the components on which its rights are listed.
-- What's due is those fees, brought within the floor and the cap, less the cuts that are listed. It's
-  never below the floor or above the cap, or more than it would be with no reductions.
+- What's due is those fees, brought within the floor and the cap, less the cuts that are listed.
+  It's never below the floor or above the cap, or more than it would be with no reductions.
 - The cuts are exactly those that come of making every reduction in the stated order, across all the
   licenses, with each seeing what the earlier ones left.
 - A market's cost per device is the sum of its charges, and its total is that times its units. The
