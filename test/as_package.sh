@@ -20,3 +20,55 @@ END
 
 stet run < "$project/examples/phone.json" > report
 diff "$project/examples/phone.txt" report
+
+# A caller can name each type that goes in or comes out, and tell the failures apart.
+cat > src/main.tests <<'END'
+import camera/royalties { Assessment, Charge, Cut, Market, Need, Saving }
+import camera/royalties/design {
+  Component, Feature, Fee, License, Price, Reduction, Relief, Sale, SupplierCover, Territory, Use,
+}
+import camera/royalties/money { Amount, TooLarge }
+import camera/royalties/validation { Mistake }
+
+fn camera(amount: Amount) -> Design {
+  names: List<design.Name> = ["fold", "shift"]
+  cover = SupplierCover { rights: ["fold"], territory: Territory.countries(["CN"]) }
+  Design {
+    components: [Component { name: "lens", price: 5, supplier_covers: [cover] }],
+    features: names.map(name => Feature { name, uses: [Use { right: name, component: "lens" }] }),
+    sales: [Sale { made_in: "CN", sold_in: "US", units: 10, device_price: 400 }],
+    licenses: names.map(name => {
+      fee = Fee { rights: [name], price: Price.per_device(amount) }
+      License { name, territory: :worldwide, fees: [fee] }
+    }),
+    reductions: [Reduction { license: "fold", relief: Relief.percent_off(25) }],
+  }
+}
+
+test "every part of an assessment can be read" {
+  assessment: Assessment = royalties.assess(camera(4))
+  market: Market = assessment.markets[0]
+  charge: Charge = market.charges[0]
+  expect charge.pays_for == [Need { right: "fold", component: "lens", country: "US" }]
+  expect charge.cuts == [Cut { step: 1, offered: 1, taken: 1 }]
+  expect assessment.savings[0] == Saving { feature: "fold", total: 30, per_device: 3 }
+  expect royalties.assess(camera(4).without("fold")).total == 40
+}
+
+test "each failure can be named" {
+  expect royalties.assess(Design { ..camera(4), sales: [] }) fails Mistake.no_devices_sold
+  expect royalties.assess(camera(9_000_000_000_000)) fails TooLarge {}
+}
+END
+
+stet test
+
+# Only `assess` validates a design, so a caller mustn't be able to price one any other way.
+for module in market charges coverage overlaps stacking; do
+  printf 'import camera/royalties/%s\n\nfn main() {}\n' "$module" > src/misuse.stet
+  if stet check src/misuse.stet > refusal 2>&1; then
+    echo "another project can import $module"
+    exit 1
+  fi
+  grep -F 'pub module' refusal
+done
