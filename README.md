@@ -17,12 +17,16 @@ read, and 3 if its output was lost.
 `royalties.assess` takes a `Design` (src/design.stet), which you can build in code or read from
 JSON. It fails with a `validation.Mistake` if the design contradicts itself, and with
 `money.TooLarge` if a total overflows. `design.without(feature)` gives the design that a saving is
-measured against, which you can assess too. From a file in src/:
+measured against, which you can assess too.
+
+To use it in another Stet project, run `stet add PATH/src camera/royalties` there, where PATH is
+this folder. That gives you `camera/royalties`, and its modules `design`, `money`, `validation` and
+`report`.
 
 ```stet
 import io
-import ./design { Design }
-import ./royalties
+import camera/royalties
+import camera/royalties/design { Design }
 
 fn main() {
   assessment = royalties.assess(Design.from_json(io.read_stdin()))

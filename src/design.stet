@@ -1,4 +1,7 @@
 // What the design team supplies: features, components, sales and license terms.
+
+pub module
+
 import json { Json }
 import ./money { Amount, Percent, Units }
 import ./rules
@@ -71,7 +74,9 @@ pub Design is Json
 pub License is Json { is_pool as "pool" }
 
 // Refuses a field that it doesn't know, since a misspelled "cap" would silently change the answer.
-pub fn Design.from_json(source: [u8]) -> Design { json.decode_strict<Design>(source) }
+pub fn Design.from_json(source: [u8]) -> Design fails json.Error {
+  json.decode_strict<Design>(source)
+}
 
 // The components that only this feature adds go with it, and so does every use of a right on them.
 // Licenses stop naming them, or the design that's left would be refused.

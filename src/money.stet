@@ -1,5 +1,7 @@
 // Exact amounts of one currency, and arithmetic that fails where it would overflow.
 
+pub module
+
 // Royalties are often a fraction of a cent per device, so money has six places.
 pub type Money = Decimal(6)
 pub type Amount = Money where it >= 0
@@ -19,7 +21,7 @@ pub TooLarge is Shown {
   }
 }
 
-pub fn total(amounts: [Amount]) -> Amount {
+pub fn total(amounts: [Amount]) -> Amount fails TooLarge {
   claim fails == (amounts.sum(amount => amount.units) > Int.max_value())
   claim if succeeds { result.units == amounts.sum(amount => amount.units) }
 
@@ -36,7 +38,7 @@ pub fn percent_of(amount: Amount, percent: Percent) -> Amount {
   Money.mul_div(amount, percent.units, hundred_percent.units, :half_up) else never
 }
 
-pub fn times(amount: Amount, count: Units) -> Amount {
+pub fn times(amount: Amount, count: Units) -> Amount fails TooLarge {
   claim fails == (amount.units * count > Int.max_value())
   claim if succeeds { result.units == amount.units * count }
 

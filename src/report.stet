@@ -1,4 +1,7 @@
 // Lays out an assessment for people to read.
+
+pub module
+
 import printf
 import unicode
 import ./charges { Charge }

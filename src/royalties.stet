@@ -1,12 +1,24 @@
 // The library's entry point, which totals the royalties on a camera design.
+
+pub module
+
 import json { Json }
+import ./charges
+import ./coverage
 import ./design { Design, Name }
-import ./market { Market }
+import ./market
 import ./money { Amount, Money, TooLarge }
 import ./rules
 import ./validation
 
 part proofs/royalties
+
+// These are the parts of an assessment. Their modules stay private, since the functions there
+// would price a design that hasn't been validated.
+pub type Market = market.Market
+pub type Charge = charges.Charge
+pub type Cut = charges.Cut
+pub type Need = coverage.Need
 
 pub data Assessment {
   markets: List<Market>,  // one for each line of sales
@@ -22,7 +34,7 @@ pub data Saving { feature: Name, total: Money, per_device: Money }
 
 pub Assessment is Json
 
-pub fn assess(design: Design) -> Assessment {
+pub fn assess(design: Design) -> Assessment fails validation.Mistake | TooLarge {
   claim never panics
   claim terminates
   claim (fails validation.Mistake) == not rules.is_sound(design)

@@ -1,4 +1,7 @@
 // Refuses a design whose parts contradict each other, or name something that isn't there.
+
+pub module
+
 import ./design { Design, Fee, License, Reduction }
 import ./rules { has_no_repeat }
 
@@ -29,7 +32,7 @@ pub Mistake is Shown {
   }
 }
 
-pub fn validate(design: Design) {
+pub fn validate(design: Design) fails Mistake {
   claim succeeds == rules.is_sound(design)
   claim if succeeds { rules.has_sound_limits(design.licenses) }
   claim if succeeds { rules.has_distinct_fees(design.licenses) }

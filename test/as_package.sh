@@ -64,11 +64,11 @@ END
 stet test
 
 # Only `assess` validates a design, so a caller mustn't be able to price one any other way.
-for module in market charges coverage overlaps stacking; do
-  printf 'import camera/royalties/%s\n\nfn main() {}\n' "$module" > src/misuse.stet
+for name in market.price charges.charges coverage.covers overlaps.strike_out stacking.reduced; do
+  echo "import camera/royalties/${name%.*} { ${name#*.} }" > src/misuse.stet
   if stet check src/misuse.stet > refusal 2>&1; then
-    echo "another project can import $module"
+    echo "another project can call $name"
     exit 1
   fi
-  grep -F 'pub module' refusal
+  grep -F not-listed refusal
 done
