@@ -1,4 +1,4 @@
-import ./design { License, Reduction }
+import ./design { Component, License, Reduction, Use }
 import ./samples { flat_license, phone }
 
 expect figure(0) == "0.00"
@@ -35,4 +35,17 @@ test "a name can't forge a line or steer the terminal" {
   design.features[0].uses[0].right = name
   shown = text(royalties.assess(design))
   expect not shown.contains("x\n") and not shown.contains("\u{1b}")
+}
+
+test "two rights that read alike each have their own line" {
+  var design = phone([])
+  design.components.push(Component { name: "sensor on wide", price: 1 })
+  design.features[0].uses = [
+    Use { right: "focus on sensor", component: "wide" },
+    Use { right: "focus", component: "sensor on wide" },
+  ]
+
+  shown = text(royalties.assess(design))
+  line = "    focus on sensor on wide, in VN and US"
+  expect shown.lines().filter(each => each.contains("focus on")) == [line, line]
 }
