@@ -1,4 +1,5 @@
-import ./design { Component, License, Reduction, Use }
+import random
+import ./design { Component, Country, License, Name, Reduction, Use }
 import ./samples { flat_license, phone }
 
 expect figure(0) == "0.00"
@@ -48,4 +49,25 @@ test "two rights that read alike each have their own line" {
   shown = text(royalties.assess(design))
   line = "    focus on sensor on wide, in VN and US"
   expect shown.lines().filter(each => each.contains("focus on")) == [line, line]
+}
+
+// These are made of the words that the report puts between names.
+const confusing_names: List<Name> = ["a", "a on a", "a on", "on a", "a, in US", "a and a"]
+const country_lists: List<List<Country>> = [["VN"], ["US"], ["VN", "US"]]
+
+test "each right on a component has one line, with just its own countries" (seed: u64) {
+  var rng = random.new(seed)
+  var needs = List<Need>(), expected = ""
+  for right in confusing_names {
+    for component in confusing_names {
+      if rng.below(2) == 0 { continue }
+      countries = country_lists[rng.below(country_lists.size)]
+      needs += countries.map(country => Need { right, component, country })
+      expected.add("    {right} on {component}, in {countries.join(" and ")}\n")
+    }
+  }
+
+  var shown = ""
+  add_group(edit shown, "Heading", needs)
+  expect shown == if needs.is_empty() { "" } else { "  Heading\n{expected}" }
 }
