@@ -47,7 +47,8 @@ fn working(charge: Charge) -> Text {
 fn add_group(edit out: Text, heading: Str, needs: [Need]) {
   if needs.is_empty() { return }
   out.add("  {printf.replace_control_chars(heading)}\n")
-  for use, alike in needs.group_by(need => "{need.right} on {need.component}") {
+  for (right, component), alike in needs.group_by(need => (need.right, need.component)) {
+    use = "{right} on {component}"
     countries = alike.map(need => Text(need.country)).join(" and ")
     out.add("    {printf.replace_control_chars(use)}, in {countries}\n")
   }
