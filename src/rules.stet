@@ -18,12 +18,7 @@ pub spec fn are_fair_bills(design: Design, markets: [Market]) -> Bool {
 }
 
 pub spec fn is_fair(design: Design, market: Market) -> Bool {
-  pays_each_license_once(design, market.charges)
-    and pays_only_in_territory(design, market.sale, market.charges)
-    and pays_for_nothing_twice(design, market.charges)
-    and pays_no_spare_fee(design, market.charges)
-    and pays_only_due_fees(design, market.charges)
-    and lists_by_rank(design, market.charges)
+  pays_the_right_fees(design, market.sale, market.charges)
     and charges_the_fees(design, market.sale, market.charges)
     and stays_within_limits(design, market.charges)
     and cuts_follow_order(design.reductions, market.charges)
@@ -34,6 +29,15 @@ pub spec fn is_fair(design: Design, market: Market) -> Bool {
     and lists_nothing_twice(market)
     and adds_up(market)
     and stays_under_list_prices(design, market)
+}
+
+pub spec fn pays_the_right_fees(design: Design, sale: Sale, charges: [Charge]) -> Bool {
+  pays_each_license_once(design, charges)
+    and pays_only_in_territory(design, sale, charges)
+    and pays_for_nothing_twice(design, charges)
+    and pays_no_spare_fee(design, charges)
+    and pays_only_due_fees(design, charges)
+    and lists_by_rank(design, charges)
 }
 
 pub spec fn pays_each_license_once(design: Design, charges: [Charge]) -> Bool {
