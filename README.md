@@ -80,8 +80,9 @@ it accepts, this is proved of who is paid in each market:
   Nothing else is listed.
 - Each fee with a right listed under it buys something that we need, and that neither a supplier nor
   any other such fee covers.
-- Each of those fees is due by rank, so a right that a pool offers never makes an ordinary license's
-  fee due. A right is listed under the highest-ranked license that covers it with one of them.
+- That fee is due by rank for the same thing. So a right that a pool offers never makes an ordinary
+  license's fee due, and of two fees that could each be struck out, it's the lower that goes.
+- A right is listed under the highest-ranked license that covers it with one of those fees.
 - A license is charged at most once per device, and only if it provides a right that the device
   uses, in a country of manufacture or sale that's in its territory.
 
@@ -118,7 +119,8 @@ These are only tested:
   all of the above still holds.
 
 In case a rule itself is misstated, the tests also use worked examples, and compare 2,000 random
-designs with a separate plain model. That an amount isn't negative, a percentage is 0 to 100, a name
-isn't blank and a country is two capitals is checked as a design is read or built.
+designs with a separate plain model. They also try the rules for who is paid on wrong bills, to see
+that those are refused. That an amount isn't negative, a percentage is 0 to 100, a name isn't blank
+and a country is two capitals is checked as a design is read or built.
 
 A design with 50 features, 150 licenses and 200 markets takes 5 to 10 seconds and about 75 MB.

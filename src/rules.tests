@@ -45,21 +45,25 @@ fn rivals_of(design: Design) -> List<Design> {
   rivals
 }
 
+// Leaves out the bills that cover less than ours, since `overlooks_nothing` refuses those.
+fn wrong_bills(design: Design, ours: Market) -> List<Market> {
+  bills = rivals_of(design).map(rival => market.price(rival, ours.sale))
+  bills.filter(bill => bill.unlicensed == ours.unlicensed and listing(bill) != listing(ours))
+}
+
 test "of the bills that cover the same rights, the rules accept just one" {
-  var wrong_bills = 0
-  for seed in 0..5000 {
+  // One run only checks so many claims, so the designs are split among several.
+  first_seed = 500 * each(0..10)
+  var refused = 0
+  for seed in first_seed..first_seed + 500 {
     design = design_from(u64(seed))
-    sale = design.sales[0]
-    ours = market.price(design, sale)
-    for rival in rivals_of(design) {
-      bill = market.price(rival, sale)
-      if bill.unlicensed != ours.unlicensed { continue }  // `overlooks_nothing` refuses those.
-      is_ours = listing(bill) == listing(ours)
-      claim pays_the_right_fees(design, sale, bill.charges) == is_ours
-      if not is_ours { wrong_bills += 1 }
-    }
+    ours = market.price(design, design.sales[0])
+    wrong = wrong_bills(design, ours)
+    claim pays_the_right_fees(design, ours.sale, ours.charges)
+    claim every bill in wrong { not pays_the_right_fees(design, bill.sale, bill.charges) }
+    refused += wrong.size
   }
 
   // The designs have to reach the cases that matter.
-  expect wrong_bills > 3000
+  expect refused > 300
 }

@@ -10,7 +10,7 @@ proof fn fees_of_charges(design: Design, covers: [Cover], charges: [Charge]) {
 
   claim if overlaps.every_fee_is_needed(design, covers) { rules.pays_no_spare_fee(design, charges) }
   claim if overlaps.every_fee_is_needed(design, covers) {
-    rules.pays_only_due_fees(design, charges)
+    rules.strikes_out_by_rank(design, charges)
   }
 
   claim if overlaps.are_listed_by_rank(design, covers) { rules.lists_by_rank(design, charges) }
