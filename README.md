@@ -10,7 +10,7 @@ the cost per device, and the saving from dropping each feature.
     tmp/main --json < examples/phone.json  # prints the same assessment as JSON
 
 The command exits with 1 if it refuses the design, 2 for a wrong option or a file that it can't
-read, and 3 if its output was lost.
+read, and 3 if it can't write the assessment. If the reader of a pipe has gone, it exits with 141.
 
 ## The library
 
@@ -123,4 +123,6 @@ designs with a separate plain model. They also try the rules for who is paid on 
 that those are refused. That an amount isn't negative, a percentage is 0 to 100, a name isn't blank
 and a country is two capitals is checked as a design is read or built.
 
-A design with 50 features, 150 licenses and 200 markets takes 5 to 10 seconds and about 75 MB.
+A design with 50 features, 150 licenses and 200 markets takes 5 to 10 seconds and about 75 MB, if
+each license has two rights of its own. If each also lists all the rights of those before it, that's
+about 50 seconds and 100 MB. Every market is priced again for each feature.
