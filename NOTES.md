@@ -2,7 +2,19 @@
 
 ## Open questions about the spec
 
-None.
+1. **Is 9.2 trillion enough in your currency?** A design with a larger total is refused. Royalties
+   of 50,000 dong, about two dollars, on 200 million phones are over it. So is a design whose total
+   fits, if its total without some feature, or a license's fees before its cap, don't. You can state
+   prices in thousands, or we can use wider numbers.
+2. **Should a component go while a feature that's kept still uses it?** Today it goes with the last
+   feature that adds it. So the second lens's saving includes what stabilization owes for that lens.
+   That overstates the saving if the other feature can't do without the component, and doesn't list
+   it in `adds`. We could keep any component that's still used.
+3. **Should `design.without` refuse a name that isn't a feature?** Today it returns the design as it
+   was, so a caller who misspells one works out a saving of 0. The savings in an assessment aren't
+   affected.
+4. **Which way should half a millionth of a negative saving per device go?** Today it goes away from
+   zero, so a loss mirrors a gain. It could go up, as every other half does.
 
 ## Rules that must always hold
 
