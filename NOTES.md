@@ -2,19 +2,7 @@
 
 ## Open questions about the spec
 
-1. **Is 9.2 trillion enough in your currency?** A design with a larger total is refused. Royalties
-   of 50,000 dong, about two dollars, on 200 million phones are over it. So is a design whose total
-   fits, if its total without some feature, or a license's fees before its cap, don't. You can state
-   prices in thousands, or we can use wider numbers.
-2. **Should a component go while a feature that's kept still uses it?** Today it goes with the last
-   feature that adds it. So the second lens's saving includes what stabilization owes for that lens.
-   That overstates the saving if the other feature can't do without the component, and doesn't list
-   it in `adds`. We could keep any component that's still used.
-3. **Should `design.without` refuse a name that isn't a feature?** Today it returns the design as it
-   was, so a caller who misspells one works out a saving of 0. The savings in an assessment aren't
-   affected.
-4. **Which way should half a millionth of a negative saving per device go?** Today it goes away from
-   zero, so a loss mirrors a gain. It could go up, as every other half does.
+None.
 
 ## Rules that must always hold
 
@@ -22,16 +10,22 @@
    component and country.
 2. We pay for a license only if its territory includes where the device is made or where it's sold.
 3. We pay for a license once per device, however many features, components or countries need it.
-4. A license that applies never costs less than its floor or more than its cap, whatever reduces it.
+4. In a market's bill, a license that applies never costs less than its floor or more than its cap,
+   whatever reduces it. For the year, its minimum and maximum outrank those.
 5. Reductions happen in the order that we stated, and never raise a royalty.
 6. No right that we use is overlooked: it's reported as just one of covered, paid for and
    unlicensed. No other right is reported.
-7. The totals add up, and a feature's saving is what the royalties really fall by without it.
+7. Each market's bill adds up. The design's total is the sum of its accounts, and a feature's saving
+   is what that total really falls by without it.
 8. We never pay a fee when all that we need from it is covered by suppliers and by the other fees
    that we pay.
 9. Every right that we need, and that a license offers, is covered by its supplier or by a fee that
    we pay.
 10. A design is only refused for one of the reasons below.
+11. Reordering the lines of sales, or splitting one line's units over two, never changes any account.
+12. No discount takes a license below its floor times its devices.
+13. Before its fixed fee, an account is within its minimum and maximum.
+14. A license that no device is charged for costs nothing, whatever its minimum or fixed fee.
 
 ## Other rules
 
@@ -54,9 +48,26 @@
   manufacture doesn't carry over to the country of sale.
 - Reductions are made in the order of the design's `reductions` list, after floors and caps. Each
   one sees the amounts that the ones before it left.
+- A design's sales are one year's. Yearly terms come after the markets' bills, and change nothing in
+  them. Each license that's charged for at least one device has an account, in the design's order:
+  1. Its devices are the units of the markets where it's charged, even at 0.00. Its running
+     royalties are what's due in each, times the units.
+  2. A tier holds those of its devices beyond `above`, up to and including the next tier's `above`.
+     Devices in no tier get nothing off. A later tier may give less than an earlier one.
+  3. Every tier has the same mix of markets. Its percentage comes off what's due per device in each
+     market, rounded as usual, and stops at the floor. That's multiplied by the units and added up.
+     The tier's discount is that sum, times its devices, over the license's, rounded down to a
+     millionth.
+  4. Running royalties less the tiers' discounts are brought within the minimum and maximum. That
+     change is the adjustment.
+  5. The fixed fee is added last.
+- An account's line in the report shows only the steps that change its amount. With no accounts, the
+  report has no section for them.
 - All money is in one currency, with up to six places. A percentage has up to four. More places are
   refused, and so is a total over about 9.2 trillion. That includes a sum on the way to the answer,
-  such as a license's fees before its cap, or the total without a feature.
+  such as a license's fees before its cap, one market's bill, an account's running royalties before
+  its maximum, or the total without a feature. It doesn't include the product that's divided to give
+  a tier's discount, or the sum of all the markets' bills, which is no figure of the assessment.
 - An amount that's worked out from a percentage is rounded to the nearest millionth, with a half
   going up. Totals are exact from there. The overall cost and savings per device are averages,
   weighted by units and rounded to the nearest millionth, with a half going away from zero.
@@ -67,11 +78,13 @@
 - A component that no feature adds is always in the device. One that several add stays until the
   last of them is dropped. When it goes, so do other features' uses of rights on it, and licenses
   stop naming it. A license that named no other component is then for none.
-- A saving counts royalties alone, and assumes the same device prices and sales. It's negative if
-  dropping the feature loses a reduction that was worth more, or a fee that had struck out a dearer
-  one. Each feature is dropped on its own, so savings don't add up.
+- A saving counts what's paid for licenses alone, and settles the year again with the same device
+  prices and sales. It's negative if dropping the feature loses a reduction or a volume discount
+  that was worth more, or a fee that had struck out a dearer one. Each feature is dropped on its
+  own, so savings don't add up.
 - A design is refused if it has an unknown field, two components, features or licenses of one name,
   a reference to a component or license that isn't there, a right listed twice in one license, a
-  floor above its cap, a license stacked with itself, or no devices sold.
+  floor above its cap, a yearly minimum above its maximum, tiers whose `above` doesn't strictly
+  rise, a license stacked with itself, or no devices sold.
 - In the JSON output, a charge's `position` counts the design's licenses from 0, and a cut's `step`
   counts its reductions from 1.
