@@ -17,7 +17,7 @@ read, and 3 if it can't write the assessment. If the reader of a pipe has gone, 
 `royalties.assess` takes a `Design` (src/design.stet), which you can build in code or read from
 JSON. It fails with a `validation.Mistake` if the design contradicts itself, and with
 `money.TooLarge` if a total overflows. `design.without(feature)` gives the design that a saving is
-measured against, which you can assess too.
+measured against, which you can assess too. Dropping an unknown feature changes nothing.
 
 To use it in another Stet project, run `stet add PATH/src camera/royalties` there, where PATH is
 this folder. That gives you `camera/royalties`, and its modules `design`, `money`, `validation` and
@@ -46,6 +46,9 @@ fn main() {
 | `sales` | `made_in`, `sold_in`, `units` and `device_price` |
 | `licenses` | `name`, `territory`, `fees`, `pool?`, `components?` (all by default), `floor?` and `cap?` |
 | `reductions?` | `license`, `relief`, and `stacked_with?` (all other licenses by default) |
+
+A feature should add each component that it can't do without. A component goes with the last feature
+that adds it, even if a feature that's kept still uses a right on it.
 
 A territory is `"worldwide"` or `{"countries": ["US", "CN"]}`. A fee has `rights` and one `price`
 per device for any or all of them, such as `{"per_device": 0.12}`:
