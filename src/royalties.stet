@@ -3,6 +3,7 @@
 pub module
 
 import json { Json }
+import ./accounts
 import ./charges
 import ./coverage
 import ./design { Design, Name }
@@ -19,11 +20,13 @@ pub type Market = market.Market
 pub type Charge = charges.Charge
 pub type Cut = charges.Cut
 pub type Need = coverage.Need
+pub type Account = accounts.Account
 
 pub data Assessment {
-  markets: List<Market>,  // one for each line of sales
+  markets: List<Market>,    // one for each line of sales
+  accounts: List<Account>,  // one for each license that's charged for a device
   devices: Int,
-  total: Amount,
+  total: Amount,          // the sum of the accounts
   per_device: Amount,     // the average over all devices sold
   savings: List<Saving>,  // one for each feature
 }
@@ -74,9 +77,17 @@ pub fn assess(design: Design) -> Assessment fails validation.Mistake | TooLarge 
   validation.validate(design)
   devices = devices_sold(design)
   markets = price_markets(design)
-  total = total_of(markets)
+  settled = accounts.settle(design, markets)
+  total = total_of(settled)
   savings = design.features.map(feature => saving_from(design, feature.name, total, devices))
-  Assessment { markets, devices, total, per_device: average(total, devices), savings }
+  Assessment {
+    markets,
+    accounts: settled,
+    devices,
+    total,
+    per_device: average(total, devices),
+    savings,
+  }
 }
 
 // A saving is what you'd find by assessing the design again without the feature.
@@ -101,7 +112,7 @@ fn saving_from(design: Design, feature: Name, total: Amount, devices: Int) -> Sa
   smaller = design.without(feature)
   proof stays_sound(design, feature, smaller)
   proof still_fits(design, feature, smaller)
-  saved = total - total_of(price_markets(smaller))
+  saved = total - total_of(accounts.settle(smaller, price_markets(smaller)))
   Saving { feature, total: saved, per_device: average(saved, devices) }
 }
 
@@ -118,7 +129,7 @@ fn price_markets(design: Design) -> List<Market> {
   markets
 }
 
-fn total_of(markets: [Market]) -> Amount { money.total(markets.map(each => each.total)) }
+fn total_of(settled: [Account]) -> Amount { money.total(settled.map(each => each.total)) }
 
 fn average(total: Money, devices: Int) -> Money {
   require devices > 0

@@ -1,6 +1,6 @@
 // Small designs for the tests to start from.
 import ./design { Component, Country, Design, Feature, Fee, License, Name, Sale, Use }
-import ./money { Amount }
+import ./money { Amount, Units }
 
 pub fn sale(made_in: Country, sold_in: Country) -> Sale {
   Sale { made_in, sold_in, units: 100, device_price: 400 }
@@ -28,6 +28,22 @@ pub fn phone(licenses: [License]) -> Design {
       Feature { name: "second lens", adds: ["tele"] },
     ],
     sales: [sale("VN", "US")],
+    licenses,
+  }
+}
+
+// Devices that are made where they're sold.
+pub fn sold(country: Country, units: Units, device_price: Amount = 400) -> Sale {
+  Sale { made_in: country, sold_in: country, units, device_price }
+}
+
+// One component, and the features x and y, which each use the right of their own name on it.
+pub fn camera(licenses: [License], sales: [Sale]) -> Design {
+  names: List<Name> = ["x", "y"]
+  Design {
+    components: [Component { name: "lens", price: 5 }],
+    features: names.map(name => Feature { name, uses: [Use { right: name, component: "lens" }] }),
+    sales,
     licenses,
   }
 }
