@@ -23,6 +23,11 @@ Made in IN, sold in IN: 3,000,000 devices at 349.00
     image fusion on sensor, in IN
   Royalties: 0.72 per device, 2,160,000.00 in all
 
+For the year, by license
+  Steadyshift: 600,000.00 on 5,000,000 devices
+  Imaging Pool: 840,000.00 on 2,000,000 devices
+  Periscope: 3,260,000.00 on 5,000,000 devices
+
 Saving from dropping  per device        in all
   autofocus                 0.00          0.00
   stabilization          0.08676    433,800.00

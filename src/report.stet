@@ -8,10 +8,11 @@ import ./charges { Charge }
 import ./coverage { Need }
 import ./market { Market }
 import ./money { Money }
-import ./royalties { Assessment, Saving }
+import ./royalties { Account, Assessment, Saving }
 
 pub fn text(assessment: Assessment) -> Text {
   var sections = assessment.markets.map(market_section)
+  if not assessment.accounts.is_empty() { sections.push(accounts_section(assessment.accounts)) }
   if not assessment.savings.is_empty() { sections.push(savings_section(assessment.savings)) }
   sections.push(summary(assessment))
   sections.join("\n")
@@ -52,6 +53,19 @@ fn add_group(edit out: Text, heading: Str, needs: [Need]) {
     countries = alike.map(need => Text(need.country)).join(" and ")
     out.add("    {printf.replace_control_chars(use)}, in {countries}\n")
   }
+}
+
+fn accounts_section(accounts: [Account]) -> Text {
+  var out = "For the year, by license\n"
+  for account in accounts {
+    out.add("  {printf.replace_control_chars(account_line(account))}\n")
+  }
+
+  out
+}
+
+fn account_line(account: Account) -> Text {
+  "{account.license}: {figure(account.total)} on {account.devices.with_noun("device")}"
 }
 
 fn savings_section(savings: [Saving]) -> Text {

@@ -29,6 +29,10 @@ test "several reductions are shown in order, and a loss as a negative saving" {
   expect lines.has("  autofocus                -1.75  -175.00")
 }
 
+test "with no accounts, there's no section for the year" {
+  expect not text(royalties.assess(phone([]))).contains("For the year")
+}
+
 test "a name can't forge a line or steer the terminal" {
   name = "x\nRoyalties\u{1b}[2J"
   var design = phone([flat_license(name, [name], 1)])
