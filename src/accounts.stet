@@ -1,13 +1,15 @@
 // Settles each license for the year, from what it's charged in the markets' bills.
 import ./design { Design, License, Name }
 import ./market { Market }
-import ./money { Amount, Units }
+import ./money { Amount, Money, Units }
 
 // What one license costs for the year.
 pub data Account {
   license: Name,
-  devices: Units,   // those that it's charged for, even at 0
-  running: Amount,  // what the markets' bills charge for them
+  devices: Units,     // those that it's charged for, even at 0
+  running: Amount,    // what the markets' bills charge for them
+  adjustment: Money,  // up to the minimum, or down to the maximum
+  fixed_fee: Amount,
   total: Amount,
 }
 
@@ -33,5 +35,14 @@ fn batch_in(market: Market, position: Size) -> Batch? {
 
 fn account(license: License, batches: [Batch], devices: Units) -> Account {
   running = money.total(batches.map(batch => money.times(batch.due, batch.units)))
-  Account { license: license.name, devices, running, total: running }
+  terms = license.yearly
+  adjusted = max(terms.minimum, min(running, terms.maximum else running))
+  Account {
+    license: license.name,
+    devices,
+    running,
+    adjustment: adjusted - running,
+    fixed_fee: terms.fixed_fee,
+    total: money.total([adjusted, terms.fixed_fee]),
+  }
 }

@@ -1,9 +1,7 @@
+import ./design { Fee, Reduction, Yearly }
+import ./money { TooLarge }
 import ./royalties { assess }
-import ./samples { camera, flat_license, sold }
-
-fn us_pool() -> License {
-  License { ..flat_license("P", ["x"], 0.05), is_pool: true, territory: :countries(["US"]) }
-}
+import ./samples { camera, flat_license, license_a, sold, us_pool }
 
 fn totals(design: Design) -> List<(Name, Units, Amount)> {
   assess(design).accounts.map(each => (each.license, each.devices, each.total))
@@ -18,4 +16,70 @@ test "accounts are in the licenses' order, and count the markets where each is c
 test "a charge of nothing opens an account, and a charge on no devices doesn't" {
   licenses = [flat_license("Free", ["x"], 0), us_pool(), flat_license("Unused", ["z"], 1)]
   expect totals(camera(licenses, [sold("US", 0), sold("IN", 100)])) == [("Free", 100, 0)]
+}
+
+// The savings from dropping x and y.
+fn savings(design: Design) -> List<Money> { assess(design).savings.map(saving => saving.total) }
+
+test "a minimum and a fixed fee are only owed if a device is charged for" {
+  license = license_a(0.10, Yearly { minimum: 250_000, fixed_fee: 50_000 })
+  design = camera([license, us_pool()], [sold("US", 3_000_000), sold("IN", 1_000_000)])
+  expect totals(design) == [("A", 1_000_000, 300_000), ("P", 3_000_000, 150_000)]
+  expect assess(design).accounts.map(each => each.adjustment) == [150_000, 0]
+  expect assess(design).total == 450_000
+  expect savings(design) == [450_000, 0]
+
+  var unsold = copy design
+  unsold.sales[1].units = 0
+  expect totals(unsold) == [("P", 3_000_000, 150_000)]
+  expect assess(unsold).total == 150_000
+
+  var pooled = copy design
+  pooled.licenses[1].territory = :worldwide
+  expect totals(pooled) == [("P", 4_000_000, 200_000)]
+  expect assess(pooled).total == 200_000
+}
+
+test "a license that's charged at nothing owes its minimum and its fixed fee" {
+  license = License { ..license_a(1, Yearly { minimum: 7, fixed_fee: 2 }), cap: 0 }
+  expect totals(camera([license], [sold("US", 1)])) == [("A", 1, 9)]
+}
+
+test "a saving settles the year again" {
+  var license = license_a(0.30, Yearly { minimum: 150_000, maximum: 250_000 })
+  license.fees.push(Fee { rights: ["y"], price: :per_device(0.10) })
+  design = camera([license], [sold("US", 1_000_000)])
+  expect assess(design).total == 250_000
+  expect savings(design) == [100_000, 0]
+}
+
+test "a maximum outranks the floor, and a reduction doesn't see it" {
+  held = License { ..license_a(0.40, Yearly { maximum: 100_000, fixed_fee: 20_000 }), floor: 0.30 }
+  var design = camera([held, flat_license("B", ["y"], 0.50)], [sold("US", 1_000_000)])
+  design.reductions = [Reduction { license: "B", relief: :offset_percent(50) }]
+  expect assess(design).markets[0].per_device == 0.70
+  expect totals(design) == [("A", 1_000_000, 120_000), ("B", 1_000_000, 300_000)]
+  expect assess(design).per_device == 0.42
+  expect savings(design) == [-80_000, 300_000]
+}
+
+const largest: Amount = 9_223_372_036_854.775807
+
+test "an account's amounts have to fit, and so does the sum of the accounts" {
+  one = [sold("US", 1)]
+  raised = license_a(1, Yearly { minimum: largest })
+  expect assess(camera([raised], one)).total == largest
+  expect assess(camera([raised, flat_license("B", ["y"], 0.000001)], one)) fails TooLarge {}
+
+  with_fee = license_a(1, Yearly { minimum: largest, fixed_fee: 0.000001 })
+  expect assess(camera([with_fee], one)) fails TooLarge {}
+
+  held = license_a(largest, Yearly { maximum: 0 })
+  expect assess(camera([held], one)).accounts[0].adjustment == -largest
+  expect assess(camera([held], [sold("US", 1), sold("IN", 1)])) fails TooLarge {}
+}
+
+test "the sum of the markets' bills needn't fit" {
+  held = license_a(largest, Yearly { maximum: 1 })
+  expect assess(camera([held, us_pool()], [sold("US", 1), sold("IN", 1)])).total == 1.05
 }

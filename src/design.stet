@@ -46,7 +46,11 @@ pub data License {
   fees: List<Fee>,
   floor: Amount = 0,
   cap: Amount? = none,
+  yearly: Yearly = Yearly {},
 }
+
+// The terms that settle a license for the year, after the markets' bills.
+pub data Yearly { minimum: Amount = 0, maximum: Amount? = none, fixed_fee: Amount = 0 }
 
 // One price for any or all of some rights.
 pub data Fee { rights: List<Name>, price: Price }

@@ -42,7 +42,12 @@ fn working(charge: Charge) -> Text {
     steps.push("reduction {cut.step} takes {figure(cut.taken)}{held}")
   }
 
-  if steps.size == 1 { figure(charge.due) } else { "{figure(charge.due)} ({steps.join("; ")})" }
+  with_steps(figure(charge.due), steps)
+}
+
+// The first step is the starting amount, which says nothing new if no other step follows.
+fn with_steps(outcome: Str, steps: [Text]) -> Text {
+  if steps.size == 1 { outcome } else { "{outcome} ({steps.join("; ")})" }
 }
 
 fn add_group(edit out: Text, heading: Str, needs: [Need]) {
@@ -65,7 +70,14 @@ fn accounts_section(accounts: [Account]) -> Text {
 }
 
 fn account_line(account: Account) -> Text {
-  "{account.license}: {figure(account.total)} on {account.devices.with_noun("device")}"
+  var steps: List<Text> = ["running {figure(account.running)}"]
+  adjusted = figure(account.total - account.fixed_fee)
+  if account.adjustment > 0 { steps.push("raised to the minimum of {adjusted}") }
+  if account.adjustment < 0 { steps.push("held to the maximum of {adjusted}") }
+  if account.fixed_fee > 0 { steps.push("fixed fee {figure(account.fixed_fee)}") }
+
+  devices = account.devices.with_noun("device")
+  with_steps("{account.license}: {figure(account.total)} on {devices}", steps)
 }
 
 fn savings_section(savings: [Saving]) -> Text {

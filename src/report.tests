@@ -1,6 +1,6 @@
 import random
-import ./design { Component, Country, License, Name, Reduction, Use }
-import ./samples { flat_license, phone }
+import ./design { Component, Country, License, Name, Reduction, Use, Yearly }
+import ./samples { camera, flat_license, license_a, phone, sold, us_pool }
 
 expect figure(0) == "0.00"
 expect figure(1200.5) == "1,200.50"
@@ -27,6 +27,24 @@ test "several reductions are shown in order, and a loss as a negative saving" {
     == "  Steady: 1.75 (fees 5.00; capped at 4.00; reduction 1 takes 2.00; "
       + "reduction 3 takes 0.25 and stops at the floor)"
   expect lines.has("  autofocus                -1.75  -175.00")
+}
+
+test "an account shows just the steps that change its amount" {
+  license = license_a(0.10, Yearly { minimum: 250_000, fixed_fee: 50_000 })
+  design = camera([license, us_pool()], [sold("US", 3_000_000), sold("IN", 1_000_000)])
+  section = "\n\nFor the year, by license\n"
+    + "  A: 300,000.00 on 1,000,000 devices (running 100,000.00; "
+    + "raised to the minimum of 250,000.00; fixed fee 50,000.00)\n"
+    + "  P: 150,000.00 on 3,000,000 devices\n\nSaving"
+  expect text(royalties.assess(design)).contains(section)
+}
+
+fn line_for(license: License, units: Size) -> Text {
+  account_line(royalties.assess(camera([license], [sold("US", units)])).accounts[0])
+}
+
+test "a minimum or a maximum that's met exactly isn't a step" {
+  expect line_for(license_a(2, Yearly { minimum: 2, maximum: 2 }), 1) == "A: 2.00 on 1 device"
 }
 
 test "with no accounts, there's no section for the year" {

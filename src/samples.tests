@@ -1,5 +1,5 @@
 // Small designs for the tests to start from.
-import ./design { Component, Country, Design, Feature, Fee, License, Name, Sale, Use }
+import ./design { Component, Country, Design, Feature, Fee, License, Name, Sale, Use, Yearly }
 import ./money { Amount, Units }
 
 pub fn sale(made_in: Country, sold_in: Country) -> Sale {
@@ -46,4 +46,13 @@ pub fn camera(licenses: [License], sales: [Sale]) -> Design {
     sales,
     licenses,
   }
+}
+
+// The license A, which offers x.
+pub fn license_a(per_device: Amount, yearly: Yearly) -> License {
+  License { ..flat_license("A", ["x"], per_device), yearly }
+}
+
+pub fn us_pool() -> License {
+  License { ..flat_license("P", ["x"], 0.05), is_pool: true, territory: :countries(["US"]) }
 }

@@ -2,7 +2,7 @@
 
 pub module
 
-import ./design { Design, Fee, License, Reduction }
+import ./design { Design, Fee, License, Reduction, Yearly }
 import ./rules { has_no_repeat }
 
 pub table Kind | noun: Str {
@@ -16,6 +16,7 @@ pub type Mistake =
   | unknown_name(kind: Kind, name: Text, place: Text)
   | right_priced_twice(license: Text, right: Text)
   | floor_above_cap(license: Text)
+  | minimum_above_maximum(license: Text)
   | stacked_with_itself(license: Text)
   | no_devices_sold
 
@@ -26,6 +27,7 @@ pub Mistake is Shown {
       :unknown_name(kind, name, place) => "{place} names '{name}', which isn't a {kind.noun}"
       :right_priced_twice(license, right) => "license '{license}' lists the right '{right}' twice"
       :floor_above_cap(license) => "license '{license}' has a floor above its cap"
+      :minimum_above_maximum(license) => "license '{license}' has a minimum above its maximum"
       :stacked_with_itself(license) => "license '{license}' can't be stacked with itself"
       :no_devices_sold => "no devices are sold, so there's no cost per device"
     }
@@ -80,6 +82,13 @@ fn check_license(license: License, components: Set<Text>) {
   }
 
   proof shared_right_repeats(license.fees)
+  check_yearly(license.yearly, license.name)
+}
+
+fn check_yearly(terms: Yearly, license: Str) {
+  if terms.maximum is some(maximum) and terms.minimum > maximum {
+    fail Mistake.minimum_above_maximum(license)
+  }
 }
 
 // A sound design meets the conditions in the claims on a market's price.

@@ -37,6 +37,12 @@ test "a floor may equal its cap, but not exceed it" {
     == "license 'Steady' has a floor above its cap"
 }
 
+test "a yearly minimum may equal its maximum, but not exceed it" {
+  expect verdict_after(d => d.licenses[1].yearly = Yearly { minimum: 2, maximum: 2 }) == "valid"
+  expect verdict_after(d => d.licenses[1].yearly = Yearly { minimum: 2, maximum: 1 })
+    == "license 'Sharp' has a minimum above its maximum"
+}
+
 test "a reduction names a license, and other licenses that it's stacked with" {
   valid = Reduction { license: "Steady", stacked_with: ["Sharp"], relief: :percent_off(10) }
   expect verdict_after(d => d.reductions = [valid]) == "valid"
