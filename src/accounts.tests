@@ -1,7 +1,7 @@
-import ./design { Fee, Reduction, Yearly }
+import ./design { Fee, Reduction, Sale, Yearly }
 import ./money { TooLarge }
 import ./royalties { assess }
-import ./samples { camera, flat_license, license_a, sold, us_pool }
+import ./samples { camera, flat_license, license_a, sold, tier, tiered_license, us_pool }
 
 fn totals(design: Design) -> List<(Name, Units, Amount)> {
   assess(design).accounts.map(each => (each.license, each.devices, each.total))
@@ -63,6 +63,57 @@ test "a maximum outranks the floor, and a reduction doesn't see it" {
   expect savings(design) == [-80_000, 300_000]
 }
 
+test "a tier holds the devices beyond its start, up to and including the next one's" {
+  (units, total) = each((100_000, Money(0)), (100_001, Money(0.20)), (8_000_000, Money(1_280_000)))
+  expect assess(camera([tiered_license()], [sold("US", units)])).total == total
+}
+
+test "the maximum comes after the discount, and neither changes a market's bill" {
+  assessment = assess(camera([tiered_license()], [sold("US", 200_000_000)]))
+  expect assessment.accounts[0].adjustment == -10_730_000
+  expect assessment.per_device == 0.04875
+  expect assessment.markets[0].per_device == 0.20
+}
+
+// The account of a license for 0.1 percent of the device, with a floor of 0.30.
+fn half_off_above(above: Units, sales: [Sale]) -> Account {
+  var license = License { ..license_a(0, Yearly { tiers: [tier(above, 50)] }), floor: 0.30 }
+  license.fees[0].price = :percent_of_device(0.1)
+  assess(camera([license], sales)).accounts[0]
+}
+
+test "a tier has the same mix of markets however they're listed, and stops at the floor in each" {
+  us = Sale { ..sold("US", 1_000_000, 800), made_in: "CN" }
+  expected = Account {
+    license: "A",
+    devices: 3_000_000,
+    running: 1_600_000,
+    discount: 400_000,
+    adjustment: 0,
+    fixed_fee: 0,
+    total: 1_200_000,
+  }
+
+  expect half_off_above(1_000_000, [us, sold("IN", 2_000_000)]) == expected
+  expect half_off_above(1_000_000, [sold("IN", 1_999_999), us, sold("IN", 1)]) == expected
+}
+
+test "a tier's discount is rounded down" {
+  found = half_off_above(2, [Sale { ..sold("US", 1, 800), made_in: "CN" }, sold("IN", 2, 350)])
+  expect (found.running, found.discount, found.total) == (1.50, 0.166666, 1.333334)
+}
+
+test "a tier's percentage is rounded on each device, with a half going up" {
+  license = license_a(0.000003, Yearly { tiers: [tier(0, 50)] })
+  expect assess(camera([license], [sold("US", 1_000_000)])).accounts[0].discount == 2
+}
+
+test "a tier counts just the devices that its own license is charged for" {
+  license = license_a(1, Yearly { tiers: [tier(60, 100)] })
+  expect totals(camera([license, us_pool()], [sold("US", 300), sold("IN", 100)]))[0]
+    == ("A", 100, 60)
+}
+
 const largest: Amount = 9_223_372_036_854.775807
 
 test "an account's amounts have to fit, and so does the sum of the accounts" {
@@ -82,4 +133,10 @@ test "an account's amounts have to fit, and so does the sum of the accounts" {
 test "the sum of the markets' bills needn't fit" {
   held = license_a(largest, Yearly { maximum: 1 })
   expect assess(camera([held, us_pool()], [sold("US", 1), sold("IN", 1)])).total == 1.05
+}
+
+test "the product that's divided to give a discount needn't fit" {
+  license = license_a(0.000001, Yearly { tiers: [tier(1, 100), tier(Int.max_value(), 0)] })
+  found = assess(camera([license], [sold("US", Int.max_value())])).accounts[0]
+  expect (found.running, found.total) == (largest, 0.000001)
 }

@@ -50,7 +50,15 @@ pub data License {
 }
 
 // The terms that settle a license for the year, after the markets' bills.
-pub data Yearly { minimum: Amount = 0, maximum: Amount? = none, fixed_fee: Amount = 0 }
+pub data Yearly {
+  tiers: List<Tier> = [],
+  minimum: Amount = 0,
+  maximum: Amount? = none,
+  fixed_fee: Amount = 0,
+}
+
+// A discount on a license's devices beyond `above`, up to and including the next tier's `above`.
+pub data Tier { above: Units, percent_off: Percent }
 
 // One price for any or all of some rights.
 pub data Fee { rights: List<Name>, price: Price }

@@ -71,6 +71,7 @@ fn accounts_section(accounts: [Account]) -> Text {
 
 fn account_line(account: Account) -> Text {
   var steps: List<Text> = ["running {figure(account.running)}"]
+  if account.discount > 0 { steps.push("volume discount {figure(account.discount)}") }
   adjusted = figure(account.total - account.fixed_fee)
   if account.adjustment > 0 { steps.push("raised to the minimum of {adjusted}") }
   if account.adjustment < 0 { steps.push("held to the maximum of {adjusted}") }

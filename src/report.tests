@@ -1,6 +1,6 @@
 import random
 import ./design { Component, Country, License, Name, Reduction, Use, Yearly }
-import ./samples { camera, flat_license, license_a, phone, sold, us_pool }
+import ./samples { camera, flat_license, license_a, phone, sold, tiered_license, us_pool }
 
 expect figure(0) == "0.00"
 expect figure(1200.5) == "1,200.50"
@@ -41,6 +41,12 @@ test "an account shows just the steps that change its amount" {
 
 fn line_for(license: License, units: Size) -> Text {
   account_line(royalties.assess(camera([license], [sold("US", units)])).accounts[0])
+}
+
+test "a volume discount is shown before the maximum" {
+  expect line_for(tiered_license(), 200_000_000)
+    == "A: 9,750,000.00 on 200,000,000 devices (running 40,000,000.00; "
+      + "volume discount 19,520,000.00; held to the maximum of 9,750,000.00)"
 }
 
 test "a minimum or a maximum that's met exactly isn't a step" {

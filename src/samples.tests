@@ -1,6 +1,6 @@
 // Small designs for the tests to start from.
-import ./design { Component, Country, Design, Feature, Fee, License, Name, Sale, Use, Yearly }
-import ./money { Amount, Units }
+import ./design { Component, Country, Design, Feature, Fee, License, Name, Sale, Tier, Use, Yearly }
+import ./money { Amount, Percent, Units }
 
 pub fn sale(made_in: Country, sold_in: Country) -> Sale {
   Sale { made_in, sold_in, units: 100, device_price: 400 }
@@ -55,4 +55,12 @@ pub fn license_a(per_device: Amount, yearly: Yearly) -> License {
 
 pub fn us_pool() -> License {
   License { ..flat_license("P", ["x"], 0.05), is_pool: true, territory: :countries(["US"]) }
+}
+
+pub fn tier(above: Units, percent_off: Percent) -> Tier { Tier { above, percent_off } }
+
+// The first 100,000 devices are free, and those beyond 5,000,000 are half price.
+pub fn tiered_license() -> License {
+  tiers = [tier(0, 100), tier(100_000, 0), tier(5_000_000, 50)]
+  license_a(0.20, Yearly { tiers, maximum: 9_750_000 })
 }

@@ -17,6 +17,7 @@ pub type Mistake =
   | right_priced_twice(license: Text, right: Text)
   | floor_above_cap(license: Text)
   | minimum_above_maximum(license: Text)
+  | tiers_not_rising(license: Text)
   | stacked_with_itself(license: Text)
   | no_devices_sold
 
@@ -28,6 +29,7 @@ pub Mistake is Shown {
       :right_priced_twice(license, right) => "license '{license}' lists the right '{right}' twice"
       :floor_above_cap(license) => "license '{license}' has a floor above its cap"
       :minimum_above_maximum(license) => "license '{license}' has a minimum above its maximum"
+      :tiers_not_rising(license) => "license '{license}' has tiers whose 'above' doesn't rise"
       :stacked_with_itself(license) => "license '{license}' can't be stacked with itself"
       :no_devices_sold => "no devices are sold, so there's no cost per device"
     }
@@ -88,6 +90,10 @@ fn check_license(license: License, components: Set<Text>) {
 fn check_yearly(terms: Yearly, license: Str) {
   if terms.maximum is some(maximum) and terms.minimum > maximum {
     fail Mistake.minimum_above_maximum(license)
+  }
+
+  for at in 1..terms.tiers.size {
+    if terms.tiers[at - 1].above >= terms.tiers[at].above { fail Mistake.tiers_not_rising(license) }
   }
 }
 

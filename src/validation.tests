@@ -1,5 +1,5 @@
 import ./design { Fee }
-import ./samples { flat_license, phone }
+import ./samples { flat_license, phone, tier }
 
 fn verdict_after(change: fn(edit Design)) -> Text {
   var design = phone([flat_license("Steady", ["ois"], 1), flat_license("Sharp", ["af"], 1)])
@@ -41,6 +41,15 @@ test "a yearly minimum may equal its maximum, but not exceed it" {
   expect verdict_after(d => d.licenses[1].yearly = Yearly { minimum: 2, maximum: 2 }) == "valid"
   expect verdict_after(d => d.licenses[1].yearly = Yearly { minimum: 2, maximum: 1 })
     == "license 'Sharp' has a minimum above its maximum"
+}
+
+test "each tier starts above the one before it" {
+  message = "license 'Sharp' has tiers whose 'above' doesn't rise"
+  expect verdict_after(d => d.licenses[1].yearly.tiers = [tier(10, 9), tier(11, 1)]) == "valid"
+  expect verdict_after(d => d.licenses[1].yearly.tiers = [tier(10, 1), tier(10, 2)]) == message
+  expect verdict_after(d => d.licenses[1].yearly.tiers = [tier(10, 1), tier(5, 2)]) == message
+  expect verdict_after(d => d.licenses[1].yearly.tiers = [tier(0, 1), tier(9, 2), tier(8, 3)])
+    == message
 }
 
 test "a reduction names a license, and other licenses that it's stacked with" {
