@@ -55,6 +55,33 @@ test "every kind of price and relief is read as the README spells it" {
   ]
 }
 
+test "yearly terms are read as the README spells them" {
+  terms = `
+    "yearly": {"tiers": [{"above": 0, "percent_off": 100}, {"above": 9, "percent_off": 2.5}],
+      "minimum": 1, "maximum": 2, "fixed_fee": 3},
+    "cap"
+    `
+  tiers = [Tier { above: 0, percent_off: 100 }, Tier { above: 9, percent_off: 2.5 }]
+  expect Design.from_json(source.replace(`"cap"`, terms)).licenses[0].yearly
+    == Yearly { tiers, minimum: 1, maximum: 2, fixed_fee: 3 }
+}
+
+test "a yearly term that's unknown or makes no sense is refused, with its place" {
+  cases: List<(Text, Text)> = [
+    (`{"minimun": 1}`, "minimun"),
+    (`{"fixed_fee": -1}`, "fixed_fee"),
+    (`{"tiers": [{"above": 1, "percent_off": 5, "below": 9}]}`, "tiers[0].below"),
+    (`{"tiers": [{"above": -1, "percent_off": 5}]}`, "tiers[0].above"),
+    (`{"tiers": [{"above": 1.5, "percent_off": 5}]}`, "tiers[0].above"),
+    (`{"tiers": [{"above": 1, "percent_off": 101}]}`, "tiers[0].percent_off"),
+  ]
+
+  for (terms, place) in cases {
+    expect refusal(`"cap"`, `"yearly": ` + terms + `, "cap"`)
+      .starts_with("\"licenses[0].yearly.{place}\": ")
+  }
+}
+
 test "a term that's given twice is refused" {
   expect refusal(`"cap"`, `"cap": 9, "cap"`).starts_with(`"licenses[0].cap": `)
 }

@@ -62,6 +62,49 @@ test "the example's report" with scenarios {
   })
 }
 
+// The example, with yearly terms for Periscope.
+fn example_with(terms: Str) -> Text {
+  example.replace(`"floor"`, `"yearly": ` + terms + `, "floor"`)
+}
+
+test "the example's figures with a maximum" {
+  assessment = royalties.assess(Design.from_json(example_with(`{"maximum": 2000000}`)))
+  expect (assessment.total, assessment.per_device) == (3_440_000, 0.688)
+  expect assessment.savings.map(saving => saving.total) == [0, 676_800, 2_223_200]
+}
+
+test "yearly terms that are empty or out of reach change nothing" with scenarios {
+  terms = each(`{}`, `{"tiers": []}`, `{"tiers": [{"above": 5000001, "percent_off": 50}]}`)
+  with_tool(() => {
+    expect run_command("", input: example_with(terms)) == CommandResult { stdout: example_report }
+    expect run_command("--json", input: example_with(terms)) == run_command("--json phone.json")
+  })
+}
+
+test "the JSON has each account's six figures, with 0 for those that aren't used" with scenarios {
+  terms = `{"tiers": [{"above": 0, "percent_off": 10}], "maximum": 3000000, "fixed_fee": 7}`
+  with_tool(() => {
+    answer = json.parse(run_command("--json", input: example_with(terms)).stdout)
+
+    // Periscope gets 0.073 off in US, and is already at its floor in IN.
+    accounts = json.parse(`
+      [
+        {"license": "Steadyshift", "devices": 5000000, "running": 600000.000000,
+          "discount": 0.000000, "adjustment": 0.000000, "fixed_fee": 0.000000,
+          "total": 600000.000000},
+        {"license": "Imaging Pool", "devices": 2000000, "running": 840000.000000,
+          "discount": 0.000000, "adjustment": 0.000000, "fixed_fee": 0.000000,
+          "total": 840000.000000},
+        {"license": "Periscope", "devices": 5000000, "running": 3260000.000000,
+          "discount": 146000.000000, "adjustment": -114000.000000, "fixed_fee": 7.000000,
+          "total": 3000007.000000}
+      ]
+      `)
+
+    expect answer.at("accounts").json() == accounts.json()
+  })
+}
+
 test "with no file, it reads standard input" with scenarios {
   with_tool(() => {
     expect run_command("", input: example) == run_command("phone.json")
@@ -79,6 +122,8 @@ test "each failure has a message and an exit code, and prints no figures" with s
       == failure(1, `"sales[0].device_price": must be at least 0`)
     expect run_command("", input: example.replace("0.60", "1.60"))
       == failure(1, "license 'Periscope' has a floor above its cap")
+    expect run_command("", input: example_with(`{"minimum": 2, "maximum": 1}`))
+      == failure(1, "license 'Periscope' has a minimum above its maximum")
     expect run_command("", input: example.replace("2000000", "20000000000000"))
       == failure(1, "a total is over 9.2 trillion in money, or 9.2 quintillion devices")
   })

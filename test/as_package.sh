@@ -23,9 +23,10 @@ diff "$project/examples/phone.txt" report
 
 # A caller can name each type that goes in or comes out, and tell the failures apart.
 cat > src/main.tests <<'END'
-import camera/royalties { Assessment, Charge, Cut, Market, Need, Saving }
+import camera/royalties { Account, Assessment, Charge, Cut, Market, Need, Saving }
 import camera/royalties/design {
-  Component, Feature, Fee, License, Price, Reduction, Relief, Sale, SupplierCover, Territory, Use,
+  Component, Feature, Fee, License, Price, Reduction, Relief, Sale, SupplierCover, Territory, Tier,
+  Use, Yearly,
 }
 import camera/royalties/money { Amount, TooLarge }
 import camera/royalties/validation { Mistake }
@@ -55,6 +56,13 @@ test "every part of an assessment can be read" {
   expect royalties.assess(camera(4).without("fold")).total == 40
 }
 
+test "yearly terms can be given, and their account read" {
+  var tiered = camera(4)
+  tiered.licenses[1].yearly = Yearly { tiers: [Tier { above: 5, percent_off: 50 }], fixed_fee: 1 }
+  account: Account = royalties.assess(tiered).accounts[1]
+  expect (account.running, account.discount, account.total) == (40, 10, 31)
+}
+
 test "each failure can be named" {
   expect royalties.assess(Design { ..camera(4), sales: [] }) fails Mistake.no_devices_sold
   expect royalties.assess(camera(9_000_000_000_000)) fails TooLarge {}
@@ -64,7 +72,8 @@ END
 stet test
 
 # Only `assess` validates a design, so a caller mustn't be able to price one any other way.
-for name in market.price charges.charges coverage.covers overlaps.strike_out stacking.reduced; do
+for name in market.price charges.charges coverage.covers overlaps.strike_out stacking.reduced \
+    accounts.settle; do
   echo "import camera/royalties/${name%.*} { ${name#*.} }" > src/misuse.stet
   if stet check src/misuse.stet > refusal 2>&1; then
     echo "another project can call $name"
