@@ -1,8 +1,9 @@
 // Compares the library with a plain model, which calls none of its code. The model finds the
 // fees that are due, rank by rank, and then tries each against all the others that still stand.
+import random
 import ./design { Component, Design, Fee, License, Name, Sale, SupplierCover, Territory }
 import ./money { Percent }
-import ./random_designs { design_from }
+import ./random_designs { design_from, yearly_design_from }
 import ./royalties
 
 data Wanted { right: Text, component: Text, country: Text }
@@ -196,8 +197,105 @@ test "each right is listed under the highest-ranked license whose standing fee c
   expect struck_out > 500 and struck_out_of_pools > 100 and struck_out_on_components > 100
 }
 
+data Year { license: Text, devices: Int, running: Int, discount: Int, adjustment: Int, total: Int }
+
+// Finds each device's tier, one device at a time.
+fn tier_sizes(license: License, devices: Int) -> List<Int> {
+  var sizes = license.yearly.tiers.map(_ => 0)
+  for device in 1..=devices {
+    if license.yearly.tiers.find_last_where(tier => device > tier.above) is some(at) {
+      sizes[at] += 1
+    }
+  }
+
+  sizes
+}
+
+fn year_of(license: License, sales: [Sale], bills: [Map<Text, Int>]) -> Year? {
+  terms = license.yearly
+  var devices = 0, running = 0, off = terms.tiers.map(_ => 0)
+  for line, sale in sales {
+    due = bills[line].get(license.name) else continue
+    devices += sale.units
+    running += due * sale.units
+    for at, tier in terms.tiers {
+      lowered = max(due - share(due, tier.percent_off), license.floor.units)
+      off[at] += (due - lowered) * sale.units
+    }
+  }
+
+  if devices == 0 { return none }
+  var discount = 0
+  for at, size in tier_sizes(license, devices) { discount += off[at] * size / devices }
+
+  net = running - discount
+  var adjustment = 0
+  if net < terms.minimum.units { adjustment = terms.minimum.units - net }
+  if terms.maximum is some(most) and net > most.units { adjustment = most.units - net }
+  total = net + adjustment + terms.fixed_fee.units
+  Year { license: license.name, devices, running, discount, adjustment, total }
+}
+
+fn years(design: Design, dropped: Name?) -> List<Year> {
+  bills = design.sales.map(sale => bill(design, sale, dropped))
+  design.licenses.filter_map(license => year_of(license, design.sales, bills))
+}
+
+test "with yearly terms, every account, total and saving is the model's" {
+  var seen = List<Year>(), charged_for_no_device = 0
+  for seed in 0..2000 {
+    design = yearly_design_from(u64(seed))
+    assessment = royalties.assess(design)
+    found = assessment.accounts.map(account => Year {
+      license: account.license,
+      devices: account.devices,
+      running: account.running.units,
+      discount: account.discount.units,
+      adjustment: account.adjustment.units,
+      total: account.total.units,
+    })
+
+    expect (seed, found) == (seed, years(design, none))
+    total = found.sum(year => year.total)
+    expect assessment.total.units == total
+    for saving in assessment.savings {
+      expect saving.total.units == total - years(design, saving.feature).sum(year => year.total)
+    }
+
+    charged = assessment.markets.flat_map(market => market.charges.map(charge => charge.position))
+    charged_for_no_device += Set.of(charged).size - found.size
+    seen += found
+  }
+
+  // The designs have to reach the cases that matter.
+  expect seen.count(year => year.discount > 0 and year.adjustment > 0) > 100
+  expect seen.count(year => year.discount > 0 and year.adjustment < 0) > 100
+  expect seen.count(year => year.running == 0) > 100 and charged_for_no_device > 100
+}
+
+test "yearly terms change no market's bill" (seed: u64) {
+  plain = royalties.assess(design_from(seed)).markets
+  expect royalties.assess(yearly_design_from(seed)).markets[..plain.size] == plain
+}
+
+test "splitting and reordering the lines of sales changes no account or saving" (seed: u64) {
+  var design = yearly_design_from(seed), rng = random.new(seed)
+  before = royalties.assess(design)
+  moved = rng.below(design.sales[0].units + 1)
+  design.sales[0].units -= moved
+  design.sales.push(Sale { ..design.sales[0], units: moved })
+  rng.shuffle(edit design.sales)
+
+  after = royalties.assess(design)
+  expect (after.accounts, after.savings) == (before.accounts, before.savings)
+}
+
+fn plain_or_yearly(seed: u64) -> Design {
+  if each(false, true) { yearly_design_from(seed) } else { design_from(seed) }
+}
+
 test "a right that the supplier covers costs the same as not using it" (seed: u64) {
-  var covered = design_from(seed), unused = design_from(seed)
+  var covered = plain_or_yearly(seed), unused = copy covered
   covered.components[0].supplier_covers.push(SupplierCover {
     rights: ["af"],
     territory: :worldwide,
@@ -211,14 +309,14 @@ test "a right that the supplier covers costs the same as not using it" (seed: u6
 }
 
 test "a second license for the same rights adds nothing" (seed: u64) {
-  var design = design_from(seed)
+  var design = plain_or_yearly(seed)
   before = royalties.assess(design)
   design.licenses += design.licenses.map(license => License { ..license, name: "{license.name}2" })
   expect royalties.assess(design) == before
 }
 
 test "a saving is the difference between two assessments" (seed: u64) {
-  design = design_from(seed)
+  design = plain_or_yearly(seed)
   assessment = royalties.assess(design)
   for saving in assessment.savings {
     expect saving.total == assessment.total - royalties.assess(design.without(saving.feature)).total

@@ -2,7 +2,7 @@
 import random { Rng }
 import ./design {
   Component, Country, Design, Feature, Fee, License, Name, Price, Reduction, Relief, Sale,
-  SupplierCover, Territory, Use,
+  SupplierCover, Territory, Tier, Use, Yearly,
 }
 import ./money { Amount, Money, Percent, Percentage }
 
@@ -20,6 +20,29 @@ pub fn design_from(seed: u64) -> Design {
     sales: List.filled_by(1 + rng.below(3), _ => sale(edit rng)),
     licenses: licenses.map(name => license(edit rng, name)),
     reductions: List.filled_by(rng.below(6), _ => reduction(edit rng)),
+  }
+}
+
+// The same design, with yearly terms and a last line of sales that has no units.
+pub fn yearly_design_from(seed: u64) -> Design {
+  var design = design_from(seed), rng = random.new(~seed)
+  design.sales.push(Sale { ..sale(edit rng), units: 0 })
+  first_units = design.sales[0].units
+  for edit each in design.licenses { each.yearly = yearly(edit rng, first_units) }
+  design
+}
+
+// Tiers often start at or next to `units`, which is often all of a license's devices.
+fn yearly(edit rng: Rng, units: Int) -> Yearly {
+  starts = Set.of([0, units - 1, units, units + 1, rng.below(500), rng.below(2000)]).keys().sorted()
+  tiers =
+    some_of(edit rng, starts).map(above => Tier { above, percent_off: percent(edit rng, 100) })
+  minimum: Amount = if one_in(edit rng, 2) { 0 } else { amount(edit rng, 2000) }
+  Yearly {
+    tiers,
+    minimum,
+    maximum: if one_in(edit rng, 2) { minimum + amount(edit rng, 2000) } else { none },
+    fixed_fee: if one_in(edit rng, 2) { 0 } else { amount(edit rng, 100) },
   }
 }
 
