@@ -44,3 +44,12 @@ pub fn times(amount: Amount, count: Units) -> Amount fails TooLarge {
 
   Money.units(amount.units.checked_mul(count) else fail TooLarge {})
 }
+
+// Rounds down to a millionth. The product of `amount` and `count` needn't fit.
+pub fn prorated(amount: Amount, count: Units, whole: Units) -> Amount {
+  require count <= whole and whole > 0
+
+  claim result.units == amount.units * count / whole
+
+  Money.mul_div(amount, count, whole, :down) else never
+}

@@ -48,7 +48,18 @@ pub fn assess(design: Design) -> Assessment fails validation.Mistake | TooLarge 
     every each in result.markets { rules.is_fair(design, each) }
   }
 
-  claim if succeeds { result.total.units == rules.cost_of(result.markets) }
+  claim if succeeds {
+    rules.are_the_accounts(design.licenses, result.markets, result.accounts)
+  }
+
+  claim if succeeds {
+    result.total.units == result.accounts.sum(each => each.total.units)
+  }
+
+  claim if succeeds and rules.have_no_yearly_terms(design.licenses) {
+    result.total.units == rules.cost_of(result.markets)
+  }
+
   claim if succeeds { result.devices == rules.device_count(design) }
   claim if succeeds {
     rules.is_average(result.per_device, result.total, result.devices)
@@ -70,14 +81,16 @@ pub fn assess(design: Design) -> Assessment fails validation.Mistake | TooLarge 
   claim if succeeds {
     every at, saving in result.savings {
       price_markets(design.without(design.features[at].name)) returns rest
-        and saving.total.units == result.total.units - rules.cost_of(rest)
+        and saving.total.units
+          == result.total.units
+            - rules.cost_of_year(design.without(design.features[at].name).licenses, rest)
     }
   }
 
   validation.validate(design)
   devices = devices_sold(design)
   markets = price_markets(design)
-  settled = accounts.settle(design, markets)
+  settled = settle_year(design, markets)
   total = total_of(settled)
   savings = design.features.map(feature => saving_from(design, feature.name, total, devices))
   Assessment {
@@ -107,12 +120,18 @@ fn saving_from(design: Design, feature: Name, total: Amount, devices: Int) -> Sa
     result.feature == feature and rules.is_saving(design, total, result)
   }
 
+  claim if succeeds {
+    price_markets(design.without(feature)) returns rest
+      and result.total.units
+        == total.units - rules.cost_of_year(design.without(feature).licenses, rest)
+  }
+
   claim if rules.surely_fits(design) { succeeds }
 
   smaller = design.without(feature)
   proof stays_sound(design, feature, smaller)
   proof still_fits(design, feature, smaller)
-  saved = total - total_of(accounts.settle(smaller, price_markets(smaller)))
+  saved = total - total_of(settle_year(smaller, price_markets(smaller)))
   Saving { feature, total: saved, per_device: average(saved, devices) }
 }
 
@@ -127,6 +146,28 @@ fn price_markets(design: Design) -> List<Market> {
   markets = design.sales.map(sale => market.price(design, sale))
   proof within_list_prices(design, markets)
   markets
+}
+
+fn settle_year(design: Design, markets: [Market]) -> List<Account> {
+  proved require rules.is_sound(design) and rules.are_fair_bills(design, markets)
+  proved require rules.device_count(design) <= Int.max_value()
+
+  claim if succeeds { rules.are_the_accounts(design.licenses, markets, result) }
+  claim if succeeds {
+    result.sum(each => each.total.units) == rules.cost_of_year(design.licenses, markets)
+  }
+
+  claim if rules.surely_fits(design) {
+    succeeds and rules.cost_of_year(design.licenses, markets) <= Int.max_value()
+  }
+
+  claim if rules.have_no_yearly_terms(design.licenses) {
+    rules.cost_of_year(design.licenses, markets) == rules.cost_of(markets)
+  }
+
+  proof within_list_prices(design, markets)
+  proof accounts.year_against_bills(design, markets)
+  accounts.settle(design, markets)
 }
 
 fn total_of(settled: [Account]) -> Amount { money.total(settled.map(each => each.total)) }

@@ -1,15 +1,22 @@
-// What must hold of a market's bill. It calls nothing of the code that it judges.
+// What must hold of the bills and the accounts. It calls nothing of the code that it judges.
+import ./accounts { Account, Batch }
 import ./charges { Charge }
 import ./coverage { Need }
 import ./design {
   Component, Country, Design, Feature, Fee, License, Name, Price, Reduction, Relief, Sale,
-  Territory,
+  Territory, Tier, Yearly,
 }
 import ./market { Market }
 import ./money { Money, Percent }
 import ./royalties { Saving }
 
-part rules/fees, rules/reductions, rules/savings, rules/sizes, rules/soundness, rules/totals
+part rules/accounts
+part rules/fees
+part rules/reductions
+part rules/savings
+part rules/sizes
+part rules/soundness
+part rules/totals
 
 // There's one bill for each line of sales, in the same order.
 pub spec fn are_fair_bills(design: Design, markets: [Market]) -> Bool {

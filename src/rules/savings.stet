@@ -1,11 +1,12 @@
 // What dropping a feature leaves of a design, and what it saves.
 part of rules
 
-// The saving is the fall from `total` to the cost of a fair set of bills for the smaller design.
+// The saving is the fall from `total` to the year's cost of fair bills for the smaller design.
 pub spec fn is_saving(design: Design, total: Money, saving: Saving) -> Bool {
   is_average(saving.per_device, saving.total, device_count(design)) and any smaller: Design {
     is_without(design, saving.feature, smaller) and any markets: List<Market> {
-      are_fair_bills(smaller, markets) and saving.total.units == total.units - cost_of(markets)
+      are_fair_bills(smaller, markets)
+        and saving.total.units == total.units - cost_of_year(smaller.licenses, markets)
     }
   }
 }

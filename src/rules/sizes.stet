@@ -5,7 +5,13 @@ part of rules
 pub spec fn surely_fits(design: Design) -> Bool {
   device_count(design) <= Int.max_value()
     and (every sale in design.sales { market_fits(design, sale) })
-    and design.sales.sum(sale => most_for_market(design, sale)) <= Int.max_value()
+    and design.sales.sum(sale => most_for_market(design, sale)) + most_added(design.licenses)
+      <= Int.max_value()
+}
+
+// The most that yearly terms could add to the markets' bills.
+pub spec fn most_added(licenses: [License]) -> Int {
+  licenses.sum(license => license.yearly.minimum.units + license.yearly.fixed_fee.units)
 }
 
 pub spec fn market_fits(design: Design, sale: Sale) -> Bool {

@@ -19,9 +19,15 @@ pub spec fn is_sound_feature(design: Design, feature: Feature) -> Bool {
 pub spec fn is_sound_license(design: Design, license: License) -> Bool {
   (if license.cap is some(cap) { license.floor <= cap })
     and has_no_repeat(license.fees.flat_map(fee => fee.rights))
+    and are_sound_terms(license.yearly)
     and if license.components is some(names) {
       every name in names { has_component(design, name) }
     }
+}
+
+pub spec fn are_sound_terms(terms: Yearly) -> Bool {
+  (if terms.maximum is some(maximum) { terms.minimum <= maximum })
+    and every at in 1..terms.tiers.size { terms.tiers[at - 1].above < terms.tiers[at].above }
 }
 
 pub spec fn is_sound_reduction(design: Design, reduction: Reduction) -> Bool {
