@@ -31,6 +31,10 @@ pub fn settle(design: Design, markets: [Market]) -> List<Account> {
     result.sum(each => each.total.units) == rules.cost_of_year(design.licenses, markets)
   }
 
+  claim if succeeds {
+    every each in result { rules.honors_the_terms(design.licenses, markets, each) }
+  }
+
   claim if fails {
     any license in design.licenses { not account_fits(license, batches_of(license, markets)) }
   }
@@ -64,6 +68,7 @@ fn account(license: License, batches: [Batch], devices: Units) -> Account {
 
   claim succeeds == account_fits(license, batches)
   claim if succeeds { rules.is_account(license, batches, result) }
+  claim if succeeds { rules.is_within_terms(license, result) }
 
   running = money.total(batches.map(batch => money.times(batch.due, batch.units)))
   discount = volume_discount(license, batches, devices)

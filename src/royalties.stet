@@ -56,6 +56,12 @@ pub fn assess(design: Design) -> Assessment fails validation.Mistake | TooLarge 
     result.total.units == result.accounts.sum(each => each.total.units)
   }
 
+  claim if succeeds {
+    every each in result.accounts {
+      rules.honors_the_terms(design.licenses, result.markets, each)
+    }
+  }
+
   claim if succeeds and rules.have_no_yearly_terms(design.licenses) {
     result.total.units == rules.cost_of(result.markets)
   }
@@ -159,6 +165,10 @@ fn settle_year(design: Design, markets: [Market]) -> List<Account> {
 
   claim if rules.surely_fits(design) {
     succeeds and rules.cost_of_year(design.licenses, markets) <= Int.max_value()
+  }
+
+  claim if succeeds {
+    every each in result { rules.honors_the_terms(design.licenses, markets, each) }
   }
 
   claim if rules.have_no_yearly_terms(design.licenses) {

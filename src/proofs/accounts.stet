@@ -31,6 +31,8 @@ proof fn sound_batches(design: Design, position: Size, markets: [Market]) {
 
   claim keep_the_floor(batches_of(license, markets), license.floor)
   claim rules.devices_of(batches_of(license, markets)) <= markets.sum(market => market.sale.units)
+  claim (rules.devices_of(batches_of(license, markets)) > 0)
+    == rules.is_charged(license.name, markets)
   claim batches_of(license, markets) == markets.filter_map(market => batch_at(market, position))
 
   if markets.last() is some(last) {

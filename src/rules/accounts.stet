@@ -1,6 +1,27 @@
 // What each license costs for the year, given the markets' bills. Money is in millionths.
 part of rules
 
+// Some device is charged for the license. No discount takes it below its floor, and before its
+// fixed fee it's within its minimum and maximum. This says nothing of how an account is worked out.
+pub spec fn honors_the_terms(licenses: [License], markets: [Market], account: Account) -> Bool {
+  is_charged(account.license, markets) and any license in licenses {
+    license.name == account.license and is_within_terms(license, account)
+  }
+}
+
+pub spec fn is_charged(license: Name, markets: [Market]) -> Bool {
+  any market in markets {
+    market.sale.units > 0 and any charge in market.charges { charge.license == license }
+  }
+}
+
+pub spec fn is_within_terms(license: License, account: Account) -> Bool {
+  before_fee = account.total.units - license.yearly.fixed_fee.units
+  account.running.units - account.discount.units >= license.floor.units * account.devices
+    and before_fee >= license.yearly.minimum.units
+    and if license.yearly.maximum is some(maximum) { before_fee <= maximum.units }
+}
+
 // Each license that's charged for a device has an account, in the design's order. No other has.
 pub spec fn are_the_accounts(licenses: [License], markets: [Market], accounts: [Account]) -> Bool {
   charged = licenses.filter(license => devices_of(batches_of(license, markets)) > 0)
