@@ -1,11 +1,11 @@
 // Settles each license for the year, from what it's charged in the markets' bills.
 import ./charges { Charge }
-import ./design { Design, License, Name, Tier }
+import ./design { Design, License, Name, Sale, Tier }
 import ./market { Market }
 import ./money { Amount, Money, Percent, Units }
 import ./rules { batches_of }
 
-part proofs/accounts
+part proofs/accounts, proofs/sales_lines
 
 // What one license costs for the year.
 pub data Account {

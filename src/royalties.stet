@@ -6,7 +6,7 @@ import json { Json }
 import ./accounts
 import ./charges
 import ./coverage
-import ./design { Design, Name }
+import ./design { Design, Name, Sale }
 import ./market
 import ./money { Amount, Money, TooLarge }
 import ./rules
@@ -119,6 +119,23 @@ pub proof fn saving_is_the_difference(design: Design, at: Size) {
   }
 }
 
+// Reordering the lines of sales, or splitting one line's units over two, changes no account.
+pub proof fn layout_changes_no_account(design: Design, sales: List<Sale>) {
+  require rules.is_reordered_or_split(design.sales, sales)
+
+  claim if assess(design) returns before and assess(Design { ..design, sales }) returns after {
+    before.accounts == after.accounts
+  }
+
+  if assess(design) returns before and assess(Design { ..design, sales }) returns after {
+    prices_alike(design, design, before.markets, before.markets)
+    prices_alike(design, Design { ..design, sales }, before.markets, after.markets)
+    accounts.same_accounts(
+      design.licenses, before.markets, after.markets, before.accounts, after.accounts,
+    )
+  }
+}
+
 fn saving_from(design: Design, feature: Name, total: Amount, devices: Int) -> Saving {
   proved require rules.is_sound(design) and devices == rules.device_count(design)
 
@@ -143,6 +160,7 @@ fn saving_from(design: Design, feature: Name, total: Amount, devices: Int) -> Sa
 
 fn price_markets(design: Design) -> List<Market> {
   claim if succeeds and rules.is_sound(design) { rules.are_fair_bills(design, result) }
+  claim if succeeds { are_priced(design, result) }
 
   claim if rules.is_sound(design) and rules.surely_fits(design) {
     succeeds and rules.cost_of(result) <= Int.max_value()

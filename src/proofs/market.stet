@@ -37,3 +37,12 @@ proof fn fees_of_charges(design: Design, covers: [Cover], charges: [Charge]) {
     }
   }
 }
+
+// What a device is charged doesn't depend on how many are sold, or on the other lines of sales.
+pub proof fn charges_ignore_volume(design: Design, resold: Design, one: Sale, other: Sale) {
+  require resold == Design { ..design, sales: resold.sales }
+
+  claim if price(design, one) returns first and price(resold, other) returns second {
+    if rules.is_same_market(one, other) { first.charges == second.charges }
+  }
+}

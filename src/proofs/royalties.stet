@@ -44,3 +44,27 @@ proof fn within_list_prices(design: Design, markets: [Market]) {
 
   claim if rules.are_fair_bills(design, markets) { rules.cost_of(markets) <= most }
 }
+
+// `returns _` says that the call doesn't panic, which the second question would only suppose.
+spec fn are_priced(design: Design, markets: [Market]) -> Bool {
+  every each in markets {
+    market.price(design, each.sale) returns _
+      and market.price(design, each.sale) returns bill
+      and bill == each
+  }
+}
+
+proof fn prices_alike(design: Design, resold: Design, before: [Market], after: [Market]) {
+  require resold == Design { ..design, sales: resold.sales }
+  require are_priced(design, before) and are_priced(resold, after)
+
+  claim accounts.charge_alike(before, after)
+
+  prove every bill in before { accounts.charge_alike([bill], after) } by {
+    prove every other in after {
+      if rules.is_same_market(bill.sale, other.sale) { bill.charges == other.charges }
+    } by {
+      market.charges_ignore_volume(design, resold, bill.sale, other.sale)
+    }
+  }
+}

@@ -104,3 +104,22 @@ pub spec fn off_one(due: Int, percent: Percent, floor: Money) -> Int {
 pub spec fn have_no_yearly_terms(licenses: [License]) -> Bool {
   every license in licenses { license.yearly == Yearly {} }
 }
+
+pub spec fn is_reordered_or_split(before: [Sale], after: [Sale]) -> Bool {
+  is_permutation(before, after) or any at in 0..before.size { is_split_at(at, before, after) }
+}
+
+// One line is replaced by two that share its units.
+pub spec fn is_split_at(at: Int, before: [Sale], after: [Sale]) -> Bool {
+  0 <= at < before.size
+    and after.size == before.size + 1
+    and after[..at] == before[..at]
+    and after[at + 2..] == before[at + 1..]
+    and is_same_market(before[at], after[at])
+    and is_same_market(before[at], after[at + 1])
+    and after[at].units + after[at + 1].units == before[at].units
+}
+
+pub spec fn is_same_market(one: Sale, other: Sale) -> Bool {
+  other == Sale { ..one, units: other.units }
+}
