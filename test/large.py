@@ -42,11 +42,32 @@ design = {
     ],
 }
 
-run = subprocess.run(
-    [os.environ["PROGRAM"], "--json"],
-    input=json.dumps(design).encode(), stdout=subprocess.PIPE, check=True,
-)
-answer = json.loads(run.stdout)
+
+def assess():
+    run = subprocess.run(
+        [os.environ["PROGRAM"], "--json"],
+        input=json.dumps(design).encode(), stdout=subprocess.PIPE, check=True,
+    )
+    return json.loads(run.stdout)
+
+
+answer = assess()
 assert answer["per_device"] == 1.5, answer["per_device"]
 assert answer["total"] == 1.5 * MARKETS * UNITS, answer["total"]
 assert [saving["per_device"] for saving in answer["savings"]] == [0.03] * FEATURES
+
+# Each license runs to 2,000,000. Every other tier is half price, which takes a quarter off.
+for license in design["licenses"]:
+    tiers = [{"above": n * 20 * UNITS, "percent_off": n % 2 * 50} for n in range(10)]
+    license["yearly"] = {"tiers": tiers, "maximum": 1_400_000, "fixed_fee": 1_000}
+
+answer = assess()
+assert answer["accounts"] == [
+    {
+        "license": f"license {n}", "devices": MARKETS * UNITS, "running": 2_000_000,
+        "discount": 500_000, "adjustment": -100_000, "fixed_fee": 1_000, "total": 1_401_000,
+    }
+    for n in range(LICENSES)
+], answer["accounts"][0]
+assert answer["total"] == LICENSES * 1_401_000, answer["total"]
+assert [saving["total"] for saving in answer["savings"]] == [3 * 1_401_000] * FEATURES
