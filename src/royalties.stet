@@ -128,7 +128,6 @@ pub proof fn layout_changes_no_account(design: Design, sales: List<Sale>) {
   }
 
   if assess(design) returns before and assess(Design { ..design, sales }) returns after {
-    prices_alike(design, design, before.markets, before.markets)
     prices_alike(design, Design { ..design, sales }, before.markets, after.markets)
     accounts.same_accounts(
       design.licenses, before.markets, after.markets, before.accounts, after.accounts,

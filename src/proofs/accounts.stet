@@ -1,4 +1,5 @@
-// Why the discounts stop at the floor, and a license's batches can be found by its position.
+// Why a license's batches can be found by its position, its discounts stop at the floor, and the
+// running royalties add up to the markets' bills.
 part of accounts
 
 spec fn keep_the_floor(batches: [Batch], floor: Money) -> Bool {
@@ -81,10 +82,6 @@ proof fn tiers_stop_at_floor(license: License, batches: [Batch], count: Int) {
     tiers_stop_at_floor(license, batches, count - 1)
     percent_stops_at_floor(batches, tiers[count - 1].percent_off, license.floor)
     earned = rules.tier_discount(license, count - 1, batches)
-    held =
-      rules.devices_before(tiers, count, devices) - rules.devices_before(tiers, count - 1, devices)
-    prove held >= 0
-    prove earned >= 0 and earned * devices <= above_floor(batches, license.floor) * held
     prove taken == first_discounts(license, batches, count - 1) + earned
   }
 }
@@ -113,16 +110,7 @@ proof fn dues_add_up(design: Design, charges: [Charge]) {
   claim design.licenses.sum(license => due_to(license, charges))
     == charges.sum(charge => charge.due.units)
 
-  if charges.last() is some(last) {
-    earlier = charges[..charges.size - 1]
-    dues_add_up(design, earlier)
-    sum_differs_at(
-      design.licenses,
-      last.position,
-      license => due_to(license, charges),
-      license => due_to(license, earlier),
-    )
-  }
+  if not charges.is_empty() { dues_add_up(design, charges[..charges.size - 1]) }
 }
 
 spec fn billed(license: License, market: Market) -> Int {
@@ -181,6 +169,7 @@ proof fn running_adds_up(design: Design, markets: [Market]) {
   )
 }
 
+// Only minimums and fixed fees can make the year cost more than the bills.
 pub proof fn year_against_bills(design: Design, markets: [Market]) {
   require can_settle(design, markets) and every market in markets { rules.adds_up(market) }
 

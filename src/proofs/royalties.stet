@@ -1,5 +1,5 @@
 // Why the design that's left without a feature can be priced like the whole one, and its totals
-// fit.
+// fit. Also why a market is priced alike whatever else is sold.
 part of royalties
 
 proof fn stays_sound(design: Design, dropped: Name, smaller: Design) {
@@ -60,6 +60,7 @@ proof fn prices_alike(design: Design, resold: Design, before: [Market], after: [
 
   claim accounts.charge_alike(before, after)
 
+  // Two lines for one market differ only in their units, which no charge depends on.
   prove every bill in before { accounts.charge_alike([bill], after) } by {
     prove every other in after {
       if rules.is_same_market(bill.sale, other.sale) { bill.charges == other.charges }

@@ -116,7 +116,6 @@ proof fn same_weighted_sum(before: [Sale], after: [Sale], rate: fn(Sale) -> Int)
 
   claim before.sum(sale => rate(sale) * sale.units) == after.sum(sale => rate(sale) * sale.units)
 
-  permutation_sum(before, after, sale => rate(sale) * sale.units)
   prove every at in 0..before.size {
     if rules.is_split_at(at, before, after) {
       before.sum(sale => rate(sale) * sale.units) == after.sum(sale => rate(sale) * sale.units)
@@ -132,7 +131,6 @@ proof fn split_sum(before: [Sale], after: [Sale], at: Int, term: fn(Sale) -> Int
 
   claim before.sum(term) == after.sum(term)
 
-  prove before == before[..at] + [before[at]] + before[at + 1..]
   prove after == before[..at] + [after[at], after[at + 1]] + before[at + 1..]
 }
 
