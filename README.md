@@ -2,8 +2,9 @@
 
 A library that totals the technology royalties on a phone camera design, and a small command that
 drives it. It finds the licenses that apply in each market, strikes out the fees whose rights a
-supplier or other fees already cover, and applies floors, caps and stacking reductions. It reports
-the cost per device, and the saving from dropping each feature.
+supplier or other fees already cover, and applies floors, caps and stacking reductions. Then it
+settles each license for the year. It reports those accounts, the cost per device, and the saving
+from dropping each feature.
 
     stet build                             # writes tmp/main
     tmp/main examples/phone.json           # prints the report in examples/phone.txt
@@ -44,7 +45,7 @@ fn main() {
 | `components` | `name`, `price`, and `supplier_covers?`, each with `rights` and a `territory` |
 | `features` | `name`, `adds?` (components that go if it's dropped), and `uses?`, each a `right` on a `component` |
 | `sales` | `made_in`, `sold_in`, `units` and `device_price` |
-| `licenses` | `name`, `territory`, `fees`, `pool?`, `components?` (all by default), `floor?` and `cap?` |
+| `licenses` | `name`, `territory`, `fees`, `pool?`, `components?` (all by default), `floor?`, `cap?` and `yearly?` |
 | `reductions?` | `license`, `relief`, and `stacked_with?` (all other licenses by default) |
 
 A feature should add each component that it can't do without. A component goes with the last feature
@@ -71,7 +72,31 @@ something, and stops at the floor:
 | `ceiling` | lowers this royalty until it and the others come to no more than an amount |
 | `ceiling_percent` | the same, up to a share of the device's price |
 
-[NOTES.md](NOTES.md) says who is paid when licenses overlap, and has the smaller rules.
+## The year
+
+A design's sales are one year's. Each license that's charged for at least one device, even at 0.00,
+gets an account. Any other costs nothing. A license's `yearly` may have these, applied in this
+order:
+
+| Term | Means |
+|-|-|
+| `tiers` | a list, in which each takes its `percent_off` the license's devices beyond its `above`, up to and including the next tier's. `above` has to rise. Every tier has the same mix of markets, and stops at the floor |
+| `minimum`, `maximum` | limits on the year's royalties after that discount, which outrank the floor and the cap |
+| `fixed_fee` | an amount that's added last |
+
+    "yearly": {"tiers": [{"above": 5000000, "percent_off": 50}], "maximum": 9750000}
+
+The assessment's `accounts` are in the order of the licenses. Each has `license`, `devices`,
+`running` (what the markets' bills charge), `discount`, `adjustment` (negative for a maximum),
+`fixed_fee` and `total`. The design's total is their sum, and a saving settles the year again
+without the feature.
+
+**Yearly terms come after the markets' bills.** They change neither who is paid nor what a stacking
+reduction sees. So an offset deducts a share of another license's royalty as it's billed per device,
+even if that license's maximum means that we pay far less.
+
+[NOTES.md](NOTES.md) says who is paid when licenses overlap and how a discount is rounded, and has
+the smaller rules.
 
 ## What's proved, and what's only tested
 
@@ -89,7 +114,7 @@ it accepts, this is proved of who is paid in each market:
 - A license is charged at most once per device, and only if it provides a right that the device
   uses, in a country of manufacture or sale that's in its territory.
 
-This is proved of the amounts, to the millionth:
+This is proved of the amounts in each market's bill, to the millionth:
 
 - A license's fees are those with a right listed under them, each counted once at its price. A share
   of components counts just the components on which its rights are listed.
@@ -97,11 +122,21 @@ This is proved of the amounts, to the millionth:
   It's never below the floor or above the cap, or more than it would be with no reductions.
 - The cuts are exactly those that come of making every reduction in the stated order, across all the
   licenses, with each seeing what the earlier ones left.
-- A market's cost per device is the sum of its charges, and its total is that times its units. The
-  design's total is the sum of its markets', and its cost per device is the rounded average.
+- A market's cost per device is the sum of its charges, and its total is that times its units.
+
+This is proved of the year, to the millionth:
+
+- There's one account for each license that's charged for a device, in the design's order, and none
+  for any other. Its six figures are those of the five steps in NOTES.md.
+- No discount takes a license below its floor times its devices. Before its fixed fee, an account is
+  within its minimum and maximum.
+- Reordering the lines of sales, or splitting one line's units over two, changes no account, as long
+  as both designs are accepted. Each line's bill has to fit the size limit on its own.
+- The design's total is the sum of its accounts, and its cost per device is the rounded average.
+  With no yearly terms, that total is also the sum of the markets' bills.
 - Each feature has one saving. It's the total less that of the design without the feature, whose
-  bills keep all these rules too, and its figure per device is the rounded average. All that goes
-  with a feature is the components that it alone adds, and every mention of them.
+  bills and accounts keep all these rules too, and its figure per device is the rounded average. All
+  that goes with a feature is the components that it alone adds, and every mention of them.
 
 This is proved of which designs are accepted:
 
@@ -110,7 +145,8 @@ This is proved of which designs are accepted:
 - It accepts any other design that's small enough. It's enough that the devices number at most 9.2
   quintillion, and that each of these is at most 9.2 trillion: the components' total price, each
   license's fees before its cap, and the royalties, per device and in all, if every license were
-  paid for all its fees in every market with no reductions.
+  paid for all its fees in every market with no reductions. To the royalties in all, add every
+  license's minimum and fixed fee.
 - It always ends, and doesn't panic, unless memory runs out.
 
 The proofs start at a `Design` and stop at an `Assessment`, and they trust Stet's standard library.
@@ -122,10 +158,12 @@ These are only tested:
   all of the above still holds.
 
 In case a rule itself is misstated, the tests also use worked examples, and compare 2,000 random
-designs with a separate plain model. They also try the rules for who is paid on wrong bills, to see
-that those are refused. That an amount isn't negative, a percentage is 0 to 100, a name isn't blank
-and a country is two capitals is checked as a design is read or built.
+designs with a separate plain model, with yearly terms and without. They also try the rules for who
+is paid on wrong bills, to see that those are refused. That an amount or a count isn't negative, a
+percentage is 0 to 100, a name isn't blank and a country is two capitals is checked as a design is
+read or built.
 
 A design with 50 features, 150 licenses and 200 markets takes 5 to 10 seconds and about 75 MB, if
 each license has two rights of its own. If each also lists all the rights of those before it, that's
-about 50 seconds and 100 MB. Every market is priced again for each feature.
+about 50 seconds and 100 MB. Every market is priced again for each feature. Giving every license 100
+tiers adds about a second.
