@@ -197,7 +197,12 @@ fn settle_year(design: Design, markets: [Market]) -> List<Account> {
   accounts.settle(design, markets)
 }
 
-fn total_of(settled: [Account]) -> Amount { money.total(settled.map(each => each.total)) }
+fn total_of(settled: [Account]) -> Amount {
+  claim fails == (settled.sum(each => each.total.units) > Int.max_value())
+  claim if succeeds { result.units == settled.sum(each => each.total.units) }
+
+  money.total(settled.map(each => each.total))
+}
 
 fn average(total: Money, devices: Int) -> Money {
   require devices > 0
