@@ -2,7 +2,11 @@
 
 ## Open questions about the spec
 
-None.
+1. **May a regional rate take a license below its floor?** The ticket takes the percentage off after
+   the cap, and doesn't mention the floor. Rule 4 says that a license never costs less than that, so
+   today the discount stops there. Half off 0.40 with a floor of 0.30 leaves 0.30 due, and
+   `regional_discount` is 0.10. If your contracts halve the floor too, that overstates what we owe,
+   and rules 4 and 12 would have to change.
 
 ## Rules that must always hold
 
@@ -26,6 +30,9 @@ None.
 12. No discount takes a license below its floor times its devices.
 13. Before its fixed fee, an account is within its minimum and maximum.
 14. A license that no device is charged for costs nothing, whatever its minimum or fixed fee.
+15. A regional rate changes no bill in a market whose country of sale it doesn't list.
+16. A regional rate never changes which licenses are charged, or the rights listed under them.
+17. A charge's working, with its regional discount and its reductions, comes to exactly what's due.
 
 ## Other rules
 
@@ -46,8 +53,14 @@ None.
   elsewhere. To have the price fall right by right, give each right its own fee.
 - A device needs each right both where it's made and where it's sold. Cover in the country of
   manufacture doesn't carry over to the country of sale.
-- Reductions are made in the order of the design's `reductions` list, after floors and caps. Each
-  one sees the amounts that the ones before it left.
+- A market gets the first of a license's regional rates that lists its country of sale, even one of
+  0 percent, and no other. The percentage comes off the royalty once that's within its floor and
+  cap. The amount is rounded as usual, and stops at the floor. `regional_discount` is what was
+  really taken off, and the report shows it, before any reductions, if it's more than 0.
+- A license that a regional rate brings to 0.00 is still charged and has an account. Like any that
+  costs nothing, it earns no other license a reduction, so a rate can raise a market's bill.
+- Reductions are made in the order of the design's `reductions` list, after floors, caps and
+  regional rates. Each one sees the amounts that the ones before it left.
 - A design's sales are one year's. Yearly terms come after the markets' bills, and change nothing in
   them. Each license that's charged for at least one device has an account, in the design's order:
   1. Its devices are the units of the markets where it's charged, even at 0.00. Its running
