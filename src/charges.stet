@@ -1,6 +1,6 @@
-// Prices each license that applies to a device, within its floor and its cap.
+// Prices each license that applies to a device, within its floor and cap and at its regional rate.
 import ./coverage { Cover, Need }
-import ./design { Component, Design, License, Name, Price, Sale }
+import ./design { Component, Country, Design, License, Name, Price, Sale }
 import ./money { Amount, percent_of, total }
 import ./rules { most_for_license }
 
@@ -13,6 +13,7 @@ pub data Charge {
   pays_for: List<Need>,
   fees: Amount,  // before the floor and the cap
   floor: Amount,
+  regional_discount: Amount = 0,  // taken off after the cap, and before the cuts
   cuts: List<Cut> = [],
   due: Amount,
 }
@@ -53,14 +54,16 @@ pub fn charges(design: Design, sale: Sale, covers: [Cover]) -> List<Charge> {
     pays_for = coverage.provided_by(covers, :license(position))
     if pays_for.is_empty() { continue }
     fees = total_fees(license, pays_for, design.components, sale)
-    due = within_limits(fees, license)
+    royalty = within_limits(fees, license)
+    regional_discount = discount_in(sale.sold_in, license, royalty)
     found.push(Charge {
       license: license.name,
       position,
       pays_for,
       fees,
       floor: license.floor,
-      due,
+      regional_discount,
+      due: royalty - regional_discount,
     })
   }
 
@@ -147,4 +150,12 @@ fn within_limits(fees: Amount, license: License) -> Amount {
   claim if license.cap is some(cap) and license.floor <= cap { result <= cap }
 
   max(license.floor, min(fees, license.cap else fees))
+}
+
+// What the first regional rate that lists a country takes off a royalty. It stops at the floor.
+fn discount_in(country: Country, license: License, royalty: Amount) -> Amount {
+  proved require royalty >= license.floor
+
+  rate = license.regional_rates.first_where(each => each.sold_in.has(country)) else return 0
+  min(percent_of(royalty, rate.percent_off), royalty - license.floor)
 }

@@ -46,8 +46,12 @@ pub data License {
   fees: List<Fee>,
   floor: Amount = 0,
   cap: Amount? = none,
+  regional_rates: List<RegionalRate> = [],  // a market gets the first that lists its country
   yearly: Yearly = Yearly {},
 }
+
+// A discount on the devices that are sold in some countries, wherever they're made.
+pub data RegionalRate { sold_in: List<Country>, percent_off: Percent }
 
 // The terms that settle a license for the year, after the markets' bills.
 pub data Yearly {

@@ -38,10 +38,11 @@ test "the JSON has every part of the assessment" with scenarios {
         "charges": [
           {"license": "Steadyshift", "position": 0,
             "pays_for": [{"right": "gyro control", "component": "actuator", "country": "IN"}],
-            "fees": 0.120000, "floor": 0.000000, "cuts": [], "due": 0.120000},
+            "fees": 0.120000, "floor": 0.000000, "regional_discount": 0.000000,
+            "cuts": [], "due": 0.120000},
           {"license": "Periscope", "position": 2,
             "pays_for": [{"right": "folded optics", "component": "tele lens", "country": "IN"}],
-            "fees": 0.628200, "floor": 0.600000,
+            "fees": 0.628200, "floor": 0.600000, "regional_discount": 0.000000,
             "cuts": [{"step": 2, "offered": 0.060000, "taken": 0.028200}], "due": 0.600000}],
         "supplied": [
           {"right": "phase autofocus", "component": "sensor", "country": "IN"},

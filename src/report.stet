@@ -34,9 +34,11 @@ fn market_section(market: Market) -> Text {
 // What's due, and how it came about if that isn't just the fees.
 fn working(charge: Charge) -> Text {
   var steps: List<Text> = ["fees {figure(charge.fees)}"]
-  unreduced = charge.due + charge.cuts.sum(cut => cut.taken)
-  if unreduced > charge.fees { steps.push("raised to the floor of {figure(unreduced)}") }
-  if unreduced < charge.fees { steps.push("capped at {figure(unreduced)}") }
+  discount = charge.regional_discount
+  limited = charge.due + charge.cuts.sum(cut => cut.taken) + discount
+  if limited > charge.fees { steps.push("raised to the floor of {figure(limited)}") }
+  if limited < charge.fees { steps.push("capped at {figure(limited)}") }
+  if discount > 0 { steps.push("regional discount {figure(discount)}") }
   for cut in charge.cuts {
     held = if cut.taken < cut.offered { " and stops at the floor" } else { "" }
     steps.push("reduction {cut.step} takes {figure(cut.taken)}{held}")
