@@ -82,6 +82,23 @@ test "a yearly term that's unknown or makes no sense is refused, with its place"
   }
 }
 
+test "a regional rate that's incomplete or makes no sense is refused, with its place" {
+  cases: List<(Text, Text)> = [
+    (`{"sold_in": ["IN"], "percent_off": 101}`, "percent_off"),
+    (`{"sold_in": ["IN"], "percent_off": -1}`, "percent_off"),
+    (`{"sold_in": ["IN"], "percent_off": 0.00001}`, "percent_off"),
+    (`{"sold_in": ["in"], "percent_off": 50}`, "sold_in[0]"),
+    (`{"percent_off": 50}`, "sold_in"),
+    (`{"sold_in": ["IN"]}`, "percent_off"),
+    (`{"sold_in": ["IN"], "percent_off": 50, "made_in": ["IN"]}`, "made_in"),
+  ]
+
+  for (rate, place) in cases {
+    expect refusal(`"cap"`, `"regional_rates": [` + rate + `], "cap"`)
+      .starts_with("\"licenses[0].regional_rates[0].{place}\": ")
+  }
+}
+
 test "a term that's given twice is refused" {
   expect refusal(`"cap"`, `"cap": 9, "cap"`).starts_with(`"licenses[0].cap": `)
 }

@@ -106,6 +106,41 @@ test "the JSON has each account's six figures, with 0 for those that aren't used
   })
 }
 
+// The example, with regional rates for Steadyshift.
+fn example_at(rates: Str) -> Text {
+  example.replace(`"name": "Steadyshift"`, `"name": "Steadyshift", "regional_rates": ` + rates)
+}
+
+test "the example's figures at half price in IN and CN" with scenarios {
+  input = example_at(`[{"sold_in": ["IN", "CN"], "percent_off": 50}]`)
+  with_tool(() => {
+    answer = json.parse(run_command("--json", input: input).stdout)
+    us = answer.at("markets").item(0)
+    india = answer.at("markets").item(1)
+    expect us.at("per_device").json() == "1.270000"
+    expect india.at("per_device").json() == "0.660000"
+    expect india.at("charges").item(0).at("regional_discount").json() == "0.060000"
+    expect answer.at("total").json() == "4520000.000000"
+    expect answer.at("per_device").json() == "0.904000"
+    expect answer.at("savings").item(1).at("total").json() == "253800.000000"
+  })
+}
+
+test "regional rates that are empty or take nothing off change nothing" with scenarios {
+  input = example_at(
+    each(
+      `[]`,
+      `[{"sold_in": [], "percent_off": 50}]`,
+      `[{"sold_in": ["IN", "US"], "percent_off": 0}]`,
+    )
+  )
+
+  with_tool(() => {
+    expect run_command("", input: input) == CommandResult { stdout: example_report }
+    expect run_command("--json", input: input) == run_command("--json phone.json")
+  })
+}
+
 test "with no file, it reads standard input" with scenarios {
   with_tool(() => {
     expect run_command("", input: example) == run_command("phone.json")

@@ -25,8 +25,8 @@ diff "$project/examples/phone.txt" report
 cat > src/main.tests <<'END'
 import camera/royalties { Account, Assessment, Charge, Cut, Market, Need, Saving }
 import camera/royalties/design {
-  Component, Feature, Fee, License, Price, Reduction, Relief, Sale, SupplierCover, Territory, Tier,
-  Use, Yearly,
+  Component, Feature, Fee, License, Price, Reduction, RegionalRate, Relief, Sale, SupplierCover,
+  Territory, Tier, Use, Yearly,
 }
 import camera/royalties/money { Amount, TooLarge }
 import camera/royalties/validation { Mistake }
@@ -61,6 +61,13 @@ test "yearly terms can be given, and their account read" {
   tiered.licenses[1].yearly = Yearly { tiers: [Tier { above: 5, percent_off: 50 }], fixed_fee: 1 }
   account: Account = royalties.assess(tiered).accounts[1]
   expect (account.running, account.discount, account.total) == (40, 10, 31)
+}
+
+test "a regional rate can be given, and its discount read" {
+  var regional = camera(4)
+  regional.licenses[1].regional_rates = [RegionalRate { sold_in: ["US"], percent_off: 25 }]
+  charge = royalties.assess(regional).markets[0].charges[1]
+  expect (charge.regional_discount, charge.due) == (1, 3)
 }
 
 test "each failure can be named" {
