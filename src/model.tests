@@ -3,7 +3,7 @@
 import random
 import ./design { Component, Design, Fee, License, Name, Sale, SupplierCover, Territory }
 import ./money { Percent }
-import ./random_designs { design_from, yearly_design_from }
+import ./random_designs { design_from, regional_design_from, regional_rate, yearly_design_from }
 import ./royalties
 
 data Wanted { right: Text, component: Text, country: Text }
@@ -83,7 +83,7 @@ fn standing_fees(design: Design, wants: [Wanted]) -> List<Owed> {
   standing
 }
 
-// A license's royalty before reductions, or none if it has no standing fee.
+// A license's royalty before its regional rate and reductions, or none if it has no standing fee.
 fn royalty_of(license: License, standing: [Owed], parts: [Component], sale: Sale) -> Int? {
   var royalty: Int? = none
   for fee in license.fees {
@@ -105,12 +105,22 @@ fn royalty_of(license: License, standing: [Owed], parts: [Component], sale: Sale
   max(fees, license.floor.units)
 }
 
+fn at_regional_rate(royalty: Int, license: License, sale: Sale) -> Int {
+  for rate in license.regional_rates {
+    if rate.sold_in.any(country => country == sale.sold_in) {
+      return max(royalty - share(royalty, rate.percent_off), license.floor.units)
+    }
+  }
+
+  royalty
+}
+
 fn bill(design: Design, sale: Sale, dropped: Name?) -> Map<Text, Int> {
   standing = standing_fees(design, left_by_suppliers(design, sale, dropped))
   var owed = Map<Text, Int>()
   for license in design.licenses {
     if royalty_of(license, standing, fitted(design, dropped), sale) is some(royalty) {
-      owed[license.name] = royalty
+      owed[license.name] = at_regional_rate(royalty, license, sale)
     }
   }
 
@@ -241,20 +251,23 @@ fn years(design: Design, dropped: Name?) -> List<Year> {
   design.licenses.filter_map(license => year_of(license, design.sales, bills))
 }
 
+fn as_year(account: royalties.Account) -> Year {
+  Year {
+    license: account.license,
+    devices: account.devices,
+    running: account.running.units,
+    discount: account.discount.units,
+    adjustment: account.adjustment.units,
+    total: account.total.units,
+  }
+}
+
 test "with yearly terms, every account, total and saving is the model's" {
   var seen = List<Year>(), charged_for_no_device = 0
   for seed in 0..2000 {
     design = yearly_design_from(u64(seed))
     assessment = royalties.assess(design)
-    found = assessment.accounts.map(account => Year {
-      license: account.license,
-      devices: account.devices,
-      running: account.running.units,
-      discount: account.discount.units,
-      adjustment: account.adjustment.units,
-      total: account.total.units,
-    })
-
+    found = assessment.accounts.map(as_year)
     expect (seed, found) == (seed, years(design, none))
     total = found.sum(year => year.total)
     expect assessment.total.units == total
@@ -278,8 +291,47 @@ test "yearly terms change no market's bill" (seed: u64) {
   expect royalties.assess(yearly_design_from(seed)).markets[..plain.size] == plain
 }
 
+test "with regional rates, every royalty, account and saving is the model's" {
+  var discounted = List<royalties.Charge>()
+  for seed in 0..2000 {
+    design = regional_design_from(u64(seed))
+    assessment = royalties.assess(design)
+    for at, market in assessment.markets {
+      owed = Map.of(market.charges, charge => (Text(charge.license), charge.due.units))
+      expect (seed, owed) == (seed, bill(design, design.sales[at], none))
+      discounted += market.charges.filter(charge => charge.regional_discount > 0)
+    }
+
+    expected = years(design, none)
+    expect (seed, assessment.accounts.map(as_year)) == (seed, expected)
+    total = expected.sum(year => year.total)
+    for saving in assessment.savings {
+      expect saving.total.units == total - years(design, saving.feature).sum(year => year.total)
+    }
+  }
+
+  // The designs have to reach the cases that matter.
+  expect discounted.count(charge => charge.cuts.is_empty() and charge.due == charge.floor > 0) > 100
+  expect discounted.count(charge => charge.cuts.any(cut => cut.taken > 0)) > 100
+  expect discounted.count(charge => charge.due == 0) > 100
+}
+
+test "a new rate changes no bill outside its countries, and nowhere who is paid" (seed: u64) {
+  var design = regional_design_from(seed), rng = random.new(seed)
+  before = royalties.assess(design).markets
+  rate = regional_rate(edit rng)
+  edit rates = design.licenses[each(0..4)].regional_rates
+  rates.insert(rng.below(rates.size + 1), rate)
+
+  for at, after in royalties.assess(design).markets {
+    if not rate.sold_in.has(after.sale.sold_in) { expect after == before[at] }
+    expect after.charges.map(charge => (charge.license, charge.pays_for))
+      == before[at].charges.map(charge => (charge.license, charge.pays_for))
+  }
+}
+
 test "splitting and reordering the lines of sales changes no account or saving" (seed: u64) {
-  var design = yearly_design_from(seed), rng = random.new(seed)
+  var design = each(yearly_design_from(seed), regional_design_from(seed)), rng = random.new(seed)
   before = royalties.assess(design)
   moved = rng.below(design.sales[0].units + 1)
   design.sales[0].units -= moved
@@ -290,12 +342,12 @@ test "splitting and reordering the lines of sales changes no account or saving" 
   expect (after.accounts, after.savings) == (before.accounts, before.savings)
 }
 
-fn plain_or_yearly(seed: u64) -> Design {
-  if each(false, true) { yearly_design_from(seed) } else { design_from(seed) }
+fn each_design_from(seed: u64) -> Design {
+  each(design_from(seed), yearly_design_from(seed), regional_design_from(seed))
 }
 
 test "a right that the supplier covers costs the same as not using it" (seed: u64) {
-  var covered = plain_or_yearly(seed), unused = copy covered
+  var covered = each_design_from(seed), unused = copy covered
   covered.components[0].supplier_covers.push(SupplierCover {
     rights: ["af"],
     territory: :worldwide,
@@ -309,14 +361,14 @@ test "a right that the supplier covers costs the same as not using it" (seed: u6
 }
 
 test "a second license for the same rights adds nothing" (seed: u64) {
-  var design = plain_or_yearly(seed)
+  var design = each_design_from(seed)
   before = royalties.assess(design)
   design.licenses += design.licenses.map(license => License { ..license, name: "{license.name}2" })
   expect royalties.assess(design) == before
 }
 
 test "a saving is the difference between two assessments" (seed: u64) {
-  design = plain_or_yearly(seed)
+  design = each_design_from(seed)
   assessment = royalties.assess(design)
   for saving in assessment.savings {
     expect saving.total == assessment.total - royalties.assess(design.without(saving.feature)).total

@@ -1,8 +1,8 @@
 // Valid designs with so few rights, components and countries that their licenses often overlap.
 import random { Rng }
 import ./design {
-  Component, Country, Design, Feature, Fee, License, Name, Price, Reduction, Relief, Sale,
-  SupplierCover, Territory, Tier, Use, Yearly,
+  Component, Country, Design, Feature, Fee, License, Name, Price, Reduction, RegionalRate, Relief,
+  Sale, SupplierCover, Territory, Tier, Use, Yearly,
 }
 import ./money { Amount, Money, Percent, Percentage }
 
@@ -30,6 +30,21 @@ pub fn yearly_design_from(seed: u64) -> Design {
   first_units = design.sales[0].units
   for edit each in design.licenses { each.yearly = yearly(edit rng, first_units) }
   design
+}
+
+// The design with yearly terms, and with regional rates too, which often share a country.
+pub fn regional_design_from(seed: u64) -> Design {
+  var design = yearly_design_from(seed), rng = random.new(seed +% 1_000_000)
+  for edit each in design.licenses {
+    each.regional_rates = List.filled_by(rng.below(4), _ => regional_rate(edit rng))
+  }
+
+  design
+}
+
+pub fn regional_rate(edit rng: Rng) -> RegionalRate {
+  percents: List<Percent> = [0, 100, percent(edit rng, 20), percent(edit rng, 100)]
+  RegionalRate { sold_in: some_of(edit rng, countries), percent_off: one_of(edit rng, percents) }
 }
 
 // Tiers often start at or next to `units`, which is often all of a license's devices.

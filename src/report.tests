@@ -1,5 +1,7 @@
+import json
 import random
 import ./design { Component, Country, License, Name, Reduction, Use, Yearly }
+import ./random_designs { regional_design_from }
 import ./samples { camera, flat_license, license_a, phone, sold, tiered_license, us_pool }
 
 expect figure(0) == "0.00"
@@ -27,6 +29,32 @@ test "several reductions are shown in order, and a loss as a negative saving" {
     == "  Steady: 1.75 (fees 5.00; capped at 4.00; reduction 1 takes 2.00; "
       + "reduction 3 takes 0.25 and stops at the floor)"
   expect lines.has("  autofocus                -1.75  -175.00")
+}
+
+// Follows a printed working as a reader would. A step either sets the amount or takes some off.
+fn followed(steps: Str) -> Money {
+  var amount: Money = 0
+  for step in steps.split(';') {
+    digits = step.words().first_where(word => word.has('.')) else panic("a step has a figure")
+    shown = json.decode<Money>(digits)
+    amount = if step.contains("discount") or step.contains("takes") {
+      amount - shown
+    } else {
+      shown
+    }
+  }
+
+  amount
+}
+
+test "a charge's printed working comes to what's due" (seed: u64) {
+  markets = royalties.assess(regional_design_from(seed)).markets
+  for charge in markets.flat_map(market => market.charges) {
+    line = working(charge)
+    (due, steps) = line.trim_suffix(")").cut_text(" (")
+    expect due == figure(charge.due)
+    expect (steps.map(followed) else charge.fees) == charge.due
+  }
 }
 
 test "an account shows just the steps that change its amount" {
