@@ -3,8 +3,8 @@ import ./accounts { Account, Batch }
 import ./charges { Charge }
 import ./coverage { Need }
 import ./design {
-  Component, Country, Design, Feature, Fee, License, Name, Price, Reduction, Relief, Sale,
-  Territory, Tier, Yearly,
+  Component, Country, Design, Feature, Fee, License, Name, Price, Reduction, RegionalRate, Relief,
+  Sale, Territory, Tier, Yearly,
 }
 import ./market { Market }
 import ./money { Money, Percent }

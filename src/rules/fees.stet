@@ -1,13 +1,16 @@
 // What a license costs before any reduction, in millionths.
 part of rules
 
-// What's due is the fees, brought within the floor and the cap, less what the cuts took.
+// What's due is the fees, brought within the floor and the cap, less the regional discount and what
+// the cuts took.
 pub spec fn charges_the_fees(design: Design, sale: Sale, charges: [Charge]) -> Bool {
   every charge in charges {
     design.licenses.get(charge.position) is some(license)
       and charge.fees.units == fees_for(license, charge.pays_for, design.components, sale)
       and charge.floor == license.floor
-      and before_cuts(charge) == limited(charge.fees.units, license)
+      and before_cuts(charge) + charge.regional_discount.units
+        == limited(charge.fees.units, license)
+      and before_cuts(charge) == royalty_in(sale.sold_in, charge.fees.units, license)
   }
 }
 
@@ -48,4 +51,15 @@ pub spec fn share(amount: Int, percent: Percent) -> Int {
 pub spec fn limited(fees: Int, license: License) -> Int {
   if fees < license.floor.units { return license.floor.units }
   if license.cap is some(cap) and fees > cap.units { cap.units } else { fees }
+}
+
+// The regional rate comes off after the cap, and stops at the floor.
+pub spec fn royalty_in(country: Country, fees: Int, license: License) -> Int {
+  full = limited(fees, license)
+  rate = rate_in(country, license) else return full
+  max(full - share(full, rate.percent_off), license.floor.units)
+}
+
+pub spec fn rate_in(country: Country, license: License) -> RegionalRate? {
+  license.regional_rates.first_where(rate => rate.sold_in.has(country))
 }

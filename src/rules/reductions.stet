@@ -19,8 +19,11 @@ pub spec fn makes_every_reduction(
 pub spec fn raises_no_royalty(design: Design, sale: Sale, charges: [Charge]) -> Bool {
   every charge in charges {
     design.licenses.get(charge.position) is some(license)
-      and charge.due.units
-        <= limited(fees_for(license, charge.pays_for, design.components, sale), license)
+      and charge.due.units <= royalty_in(
+        sale.sold_in,
+        fees_for(license, charge.pays_for, design.components, sale),
+        license,
+      )
   }
 }
 
