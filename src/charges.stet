@@ -86,6 +86,7 @@ spec fn is_charge(design: Design, covers: [Cover], charge: Charge) -> Bool {
     and (if license.cap is some(cap) and license.floor <= cap { charge.due <= cap })
     and charge.cuts.is_empty()
     and charge.pays_for.size > 0
+    and charge.pays_for == coverage.listed_under(covers, :license(charge.position))
     and (if coverage.have_distinct_needs(covers) { rules.has_no_repeat(charge.pays_for) })
     and every need: Need {
       charge.pays_for.has(need) == covers.has(Cover { need, provider: :license(charge.position) })

@@ -3,6 +3,8 @@ import ./design { Component, Country, Design, License, Name, Sale }
 import ./overlaps
 import ./rules { comes_with_component, is_needed, offers }
 
+part proofs/coverage
+
 // The permission to use one right on one component in one country.
 pub data Need { right: Name, component: Name, country: Country }
 
@@ -15,10 +17,12 @@ pub data Cover { need: Need, provider: Provider }
 
 // Lists each of a device's needs once, with its one provider.
 pub fn covers(design: Design, sale: Sale) -> List<Cover> {
+  claim never panics
   claim every need: Need {
     is_needed(design, sale, need) == any cover in result { cover.need == need }
   }
 
+  claim result.map(cover => cover.need) == needs(design, sale)
   claim have_distinct_needs(result)
   claim every cover in result { can_provide(design, cover) }
   claim if rules.has_distinct_fees(design.licenses) {
@@ -46,7 +50,12 @@ pub spec fn can_provide(design: Design, cover: Cover) -> Bool {
     }
 }
 
+pub spec fn listed_under(covers: [Cover], chosen: Provider) -> [Need] {
+  covers.filter(cover => cover.provider == chosen).map(cover => cover.need)
+}
+
 pub fn provided_by(covers: [Cover], chosen: Provider) -> List<Need> {
+  claim result == listed_under(covers, chosen)
   claim every need: Need {
     result.has(need) == covers.has(Cover { need, provider: chosen })
   }

@@ -135,6 +135,21 @@ pub proof fn layout_changes_no_account(design: Design, sales: List<Sale>) {
   }
 }
 
+// No change to the regional rates changes which licenses are charged, or the rights under them.
+pub proof fn rates_change_no_listing(design: Design, rerated: Design, at: Size) {
+  require rules.differ_only_in_rates(design, rerated) and at < design.sales.size
+
+  claim if assess(design) returns before and assess(rerated) returns after {
+    rules.pay_for_the_same(before.markets[at].charges, after.markets[at].charges)
+  }
+
+  if assess(design) returns before and assess(rerated) returns after {
+    validation.sound_licenses(design)
+    prove before.markets[at].sale == design.sales[at] == after.markets[at].sale
+    market.compare_rerated(design, rerated, design.sales[at])
+  }
+}
+
 fn saving_from(design: Design, feature: Name, total: Amount, devices: Int) -> Saving {
   proved require rules.is_sound(design) and devices == rules.device_count(design)
 

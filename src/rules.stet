@@ -13,6 +13,7 @@ import ./royalties { Saving }
 part rules/accounts
 part rules/fees
 part rules/reductions
+part rules/regional_rates
 part rules/savings
 part rules/sizes
 part rules/soundness

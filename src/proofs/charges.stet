@@ -1,7 +1,50 @@
-// Why the fees that we pay come to no more than all of a license's fees.
+// Why the fees that we pay come to no more than all of a license's fees, and why regional rates
+// don't change what's charged for.
 part of charges
 
 proof fn within_list_price(license: License, needs: [Need], components: [Component], sale: Sale) {
   claim rules.fees_for(license, needs, components, sale)
     <= rules.list_price(license, components, sale)
+}
+
+pub proof fn charge_the_same_licenses(
+  design: Design,
+  rerated: Design,
+  covers: [Cover],
+  one: [Charge],
+  other: [Charge],
+) {
+  require rules.differ_only_in_rates(design, rerated)
+  require are_charges_up_to(design.licenses.size, design, covers, one)
+  require are_charges_up_to(rerated.licenses.size, rerated, covers, other)
+
+  claim rules.pay_for_the_same(one, other)
+
+  prove every charge in one {
+    covers.has(Cover { need: charge.pays_for[0], provider: :license(charge.position) })
+  }
+
+  prove every charge in other {
+    covers.has(Cover { need: charge.pays_for[0], provider: :license(charge.position) })
+  }
+
+  same_positions(one, other)
+}
+
+spec fn are_in_order_and_among(charges: [Charge], others: [Charge]) -> Bool {
+  every at, charge in charges {
+    (every earlier in 0..at { charges[earlier].position < charge.position })
+      and any other in others { other.position == charge.position }
+  }
+}
+
+proof fn same_positions(one: [Charge], other: [Charge]) {
+  require are_in_order_and_among(one, other) and are_in_order_and_among(other, one)
+
+  claim one.size == other.size and every at, charge in one { charge.position == other[at].position }
+
+  if one.last() is some(last) and other.last() is some(other_last) {
+    prove last.position == other_last.position
+    same_positions(one[..one.size - 1], other[..other.size - 1])
+  }
 }

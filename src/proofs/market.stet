@@ -46,3 +46,19 @@ pub proof fn charges_ignore_volume(design: Design, resold: Design, one: Sale, ot
     if rules.is_same_market(one, other) { first.charges == second.charges }
   }
 }
+
+pub proof fn compare_rerated(design: Design, rerated: Design, sale: Sale) {
+  require rules.differ_only_in_rates(design, rerated)
+  require rules.has_distinct_fees(design.licenses) and rules.has_sound_limits(design.licenses)
+
+  claim if price(design, sale) returns before and price(rerated, sale) returns after {
+    rules.pay_for_the_same(before.charges, after.charges)
+  }
+
+  coverage.covers_ignore_rates(design, rerated, sale)
+  covers = coverage.covers(design, sale)
+  if charges.charges(design, sale, covers) returns one
+      and charges.charges(rerated, sale, covers) returns other {
+    charges.charge_the_same_licenses(design, rerated, covers, one, other)
+  }
+}

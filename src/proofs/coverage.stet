@@ -1,0 +1,86 @@
+// Why regional rates can't change who provides a need. The rules for that don't mention them, and
+// leave only one way to list the needs.
+part of coverage
+
+pub proof fn covers_ignore_rates(design: Design, rerated: Design, sale: Sale) {
+  require rules.differ_only_in_rates(design, rerated) and rules.has_distinct_fees(design.licenses)
+
+  claim covers(design, sale) == covers(rerated, sale)
+
+  prove rules.has_distinct_fees(rerated.licenses)
+  prove needs(design, sale) == needs(rerated, sale)
+
+  listing_ignores_rates(design, rerated, covers(rerated, sale))
+  only_one_listing(design, covers(design, sale), covers(rerated, sale))
+}
+
+spec fn is_right_listing(design: Design, listed: [Cover]) -> Bool {
+  (every cover in listed { can_provide(design, cover) })
+    and overlaps.every_fee_is_needed(design, listed)
+    and overlaps.are_listed_by_rank(design, listed)
+}
+
+proof fn listing_ignores_rates(design: Design, rerated: Design, listed: [Cover]) {
+  require rules.differ_only_in_rates(design, rerated) and is_right_listing(rerated, listed)
+
+  claim is_right_listing(design, listed)
+
+  prove every cover: Cover {
+    every need: Need {
+      overlaps.also_covers(design, cover, need) == overlaps.also_covers(rerated, cover, need)
+    }
+  }
+}
+
+spec fn are_rival_listings(design: Design, one: [Cover], other: [Cover]) -> Bool {
+  rules.has_distinct_fees(design.licenses)
+    and is_right_listing(design, one)
+    and is_right_listing(design, other)
+    and one.size == other.size
+    and every at, cover in one { cover.need == other[at].need }
+}
+
+proof fn only_one_listing(design: Design, one: [Cover], other: [Cover]) {
+  require are_rival_listings(design, one, other)
+
+  claim one == other
+
+  same_fees_below(design, one, other, 2 * design.licenses.size + 1)
+  prove every at, cover in one { cover.provider == other[at].provider }
+}
+
+// From 1 for the lowest rank, to twice the number of licenses.
+spec fn height(design: Design, position: Int) -> Int {
+  is_pool = design.licenses.get(position)?.is_pool else false
+  (if is_pool { 2 * design.licenses.size } else { design.licenses.size }) - position
+}
+
+// Below some height, whatever a license's fees cover in one listing, they cover in the other.
+spec fn pays_as_much_below(design: Design, one: [Cover], other: [Cover], level: Int) -> Bool {
+  every bought in one {
+    if bought.provider is :license(position) and height(design, position) < level {
+      any own in other {
+        own.provider == bought.provider and overlaps.also_covers(design, bought, own.need)
+      }
+    }
+  }
+}
+
+proof fn same_fees_below(design: Design, one: [Cover], other: [Cover], level: Int) {
+  require are_rival_listings(design, one, other)
+
+  claim pays_as_much_below(design, one, other, level)
+  claim pays_as_much_below(design, other, one, level)
+
+  if level > 0 {
+    same_fees_below(design, one, other, level - 1)
+    one_rank_higher(design, one, other, level - 1)
+    one_rank_higher(design, other, one, level - 1)
+  }
+}
+
+proof fn one_rank_higher(design: Design, one: [Cover], other: [Cover], level: Int) {
+  require are_rival_listings(design, one, other) and pays_as_much_below(design, other, one, level)
+
+  claim pays_as_much_below(design, one, other, level + 1)
+}
