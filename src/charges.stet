@@ -157,6 +157,9 @@ fn within_limits(fees: Amount, license: License) -> Amount {
 fn discount_in(country: Country, license: License, royalty: Amount) -> Amount {
   proved require royalty >= license.floor
 
+  claim royalty.units - result.units == rules.discounted_in(country, royalty.units, license)
+  claim royalty - result >= license.floor
+
   rate = license.regional_rates.first_where(each => each.sold_in.has(country)) else return 0
   min(percent_of(royalty, rate.percent_off), royalty - license.floor)
 }

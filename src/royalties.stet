@@ -150,6 +150,22 @@ pub proof fn rates_change_no_listing(design: Design, rerated: Design, at: Size) 
   }
 }
 
+// A regional rate changes no bill in a market whose country of sale it doesn't list.
+pub proof fn rates_change_no_bill_elsewhere(design: Design, rerated: Design, at: Size) {
+  require rules.differ_only_in_rates(design, rerated) and at < design.sales.size
+  require rules.have_the_same_rates_in(design.sales[at].sold_in, design, rerated)
+
+  claim if assess(design) returns before and assess(rerated) returns after {
+    before.markets[at] == after.markets[at]
+  }
+
+  if assess(design) returns before and assess(rerated) returns after {
+    validation.sound_licenses(design)
+    prove before.markets[at].sale == design.sales[at] == after.markets[at].sale
+    market.compare_rerated(design, rerated, design.sales[at])
+  }
+}
+
 fn saving_from(design: Design, feature: Name, total: Amount, devices: Int) -> Saving {
   proved require rules.is_sound(design) and devices == rules.device_count(design)
 

@@ -55,10 +55,19 @@ pub proof fn compare_rerated(design: Design, rerated: Design, sale: Sale) {
     rules.pay_for_the_same(before.charges, after.charges)
   }
 
+  claim if price(design, sale) returns before and price(rerated, sale) returns after {
+    if rules.have_the_same_rates_in(sale.sold_in, design, rerated) { before == after }
+  }
+
   coverage.covers_ignore_rates(design, rerated, sale)
   covers = coverage.covers(design, sale)
   if charges.charges(design, sale, covers) returns one
       and charges.charges(rerated, sale, covers) returns other {
     charges.charge_the_same_licenses(design, rerated, covers, one, other)
+    if rules.have_the_same_rates_in(sale.sold_in, design, rerated) {
+      prove rules.has_sound_limits(rerated.licenses)
+      prove every at, charge in one { charge == other[at] }
+      prove one == other
+    }
   }
 }

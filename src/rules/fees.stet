@@ -55,11 +55,10 @@ pub spec fn limited(fees: Int, license: License) -> Int {
 
 // The regional rate comes off after the cap, and stops at the floor.
 pub spec fn royalty_in(country: Country, fees: Int, license: License) -> Int {
-  full = limited(fees, license)
-  rate = rate_in(country, license) else return full
-  max(full - share(full, rate.percent_off), license.floor.units)
+  discounted_in(country, limited(fees, license), license)
 }
 
-pub spec fn rate_in(country: Country, license: License) -> RegionalRate? {
-  license.regional_rates.first_where(rate => rate.sold_in.has(country))
+pub spec fn discounted_in(country: Country, full: Int, license: License) -> Int {
+  rate = rates_listing(country, license).first() else return full
+  max(full - share(full, rate.percent_off), license.floor.units)
 }

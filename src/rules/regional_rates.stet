@@ -17,3 +17,14 @@ pub spec fn pay_for_the_same(one: [Charge], other: [Charge]) -> Bool {
       and charge.pays_for == other[at].pays_for
   }
 }
+
+// Whatever rates were added, removed or changed, none of them lists the country.
+pub spec fn have_the_same_rates_in(country: Country, one: Design, other: Design) -> Bool {
+  one.licenses.size == other.licenses.size and every at, license in one.licenses {
+    rates_listing(country, license) == rates_listing(country, other.licenses[at])
+  }
+}
+
+pub spec fn rates_listing(country: Country, license: License) -> [RegionalRate] {
+  license.regional_rates.filter(rate => rate.sold_in.has(country))
+}
