@@ -144,7 +144,6 @@ pub proof fn rates_change_no_listing(design: Design, rerated: Design, at: Size) 
   }
 
   if assess(design) returns before and assess(rerated) returns after {
-    validation.sound_licenses(design)
     prove before.markets[at].sale == design.sales[at] == after.markets[at].sale
     market.compare_rerated(design, rerated, design.sales[at])
   }
@@ -160,7 +159,6 @@ pub proof fn rates_change_no_bill_elsewhere(design: Design, rerated: Design, at:
   }
 
   if assess(design) returns before and assess(rerated) returns after {
-    validation.sound_licenses(design)
     prove before.markets[at].sale == design.sales[at] == after.markets[at].sale
     market.compare_rerated(design, rerated, design.sales[at])
   }

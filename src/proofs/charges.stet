@@ -20,14 +20,6 @@ pub proof fn charge_the_same_licenses(
 
   claim rules.pay_for_the_same(one, other)
 
-  prove every charge in one {
-    covers.has(Cover { need: charge.pays_for[0], provider: :license(charge.position) })
-  }
-
-  prove every charge in other {
-    covers.has(Cover { need: charge.pays_for[0], provider: :license(charge.position) })
-  }
-
   same_positions(one, other)
 }
 
@@ -44,7 +36,6 @@ proof fn same_positions(one: [Charge], other: [Charge]) {
   claim one.size == other.size and every at, charge in one { charge.position == other[at].position }
 
   if one.last() is some(last) and other.last() is some(other_last) {
-    prove last.position == other_last.position
     same_positions(one[..one.size - 1], other[..other.size - 1])
   }
 }

@@ -7,9 +7,6 @@ pub proof fn covers_ignore_rates(design: Design, rerated: Design, sale: Sale) {
 
   claim covers(design, sale) == covers(rerated, sale)
 
-  prove rules.has_distinct_fees(rerated.licenses)
-  prove needs(design, sale) == needs(rerated, sale)
-
   listing_ignores_rates(design, rerated, covers(rerated, sale))
   only_one_listing(design, covers(design, sale), covers(rerated, sale))
 }
@@ -55,7 +52,7 @@ spec fn height(design: Design, position: Int) -> Int {
   (if is_pool { 2 * design.licenses.size } else { design.licenses.size }) - position
 }
 
-// Below some height, whatever a license's fees cover in one listing, they cover in the other.
+// Below some height, each fee that's paid in one listing is paid in the other.
 spec fn pays_as_much_below(design: Design, one: [Cover], other: [Cover], level: Int) -> Bool {
   every bought in one {
     if bought.provider is :license(position) and height(design, position) < level {
@@ -75,10 +72,14 @@ proof fn same_fees_below(design: Design, one: [Cover], other: [Cover], level: In
   if level > 0 {
     same_fees_below(design, one, other, level - 1)
     one_rank_higher(design, one, other, level - 1)
+
+    // The same goes with the two listings swapped.
     one_rank_higher(design, other, one, level - 1)
   }
 }
 
+// A fee that's paid has a need that no higher license offers, and no lower one's fees cover. The
+// lower ones cover no more in the other listing, so that has to pay the fee too.
 proof fn one_rank_higher(design: Design, one: [Cover], other: [Cover], level: Int) {
   require are_rival_listings(design, one, other) and pays_as_much_below(design, other, one, level)
 

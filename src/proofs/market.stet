@@ -67,7 +67,6 @@ pub proof fn compare_rerated(design: Design, rerated: Design, sale: Sale) {
     if rules.have_the_same_rates_in(sale.sold_in, design, rerated) {
       prove rules.has_sound_limits(rerated.licenses)
       prove every at, charge in one { charge == other[at] }
-      prove one == other
     }
   }
 }
