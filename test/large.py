@@ -71,3 +71,14 @@ assert answer["accounts"] == [
 ], answer["accounts"][0]
 assert answer["total"] == LICENSES * 1_401_000, answer["total"]
 assert [saving["total"] for saving in answer["savings"]] == [3 * 1_401_000] * FEATURES
+
+# Half the countries are half price, each by a rate of its own. That takes another quarter off.
+for license in design["licenses"]:
+    license["regional_rates"] = [
+        {"sold_in": [country], "percent_off": 50} for country in countries[::2]
+    ]
+
+answer = assess()
+assert [market["per_device"] for market in answer["markets"]] == [0.75, 1.5] * (MARKETS // 2)
+assert answer["total"] == LICENSES * 1_126_000, answer["total"]
+assert [saving["total"] for saving in answer["savings"]] == [3 * 1_126_000] * FEATURES
