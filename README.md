@@ -2,9 +2,9 @@
 
 A library that totals the technology royalties on a phone camera design, and a small command that
 drives it. It finds the licenses that apply in each market, strikes out the fees whose rights a
-supplier or other fees already cover, and applies floors, caps and stacking reductions. Then it
-settles each license for the year. It reports those accounts, the cost per device, and the saving
-from dropping each feature.
+supplier or other fees already cover, and applies floors, caps, regional rates and stacking
+reductions. Then it settles each license for the year. It reports those accounts, the cost per
+device, and the saving from dropping each feature.
 
     stet build                             # writes tmp/main
     tmp/main examples/phone.json           # prints the report in examples/phone.txt
@@ -45,7 +45,7 @@ fn main() {
 | `components` | `name`, `price`, and `supplier_covers?`, each with `rights` and a `territory` |
 | `features` | `name`, `adds?` (components that go if it's dropped), and `uses?`, each a `right` on a `component` |
 | `sales` | `made_in`, `sold_in`, `units` and `device_price` |
-| `licenses` | `name`, `territory`, `fees`, `pool?`, `components?` (all by default), `floor?`, `cap?` and `yearly?` |
+| `licenses` | `name`, `territory`, `fees`, `pool?`, `components?` (all by default), `floor?`, `cap?`, `regional_rates?` and `yearly?` |
 | `reductions?` | `license`, `relief`, and `stacked_with?` (all other licenses by default) |
 
 A feature should add each component that it can't do without. A component goes with the last feature
@@ -61,9 +61,17 @@ per device for any or all of them, such as `{"per_device": 0.12}`:
 | `percent_of_module` | a share of the price of all the components |
 | `percent_of_components` | a share of the price of the components on which the fee's rights are left to pay for |
 
-A license's fees are added up, and brought within its floor and cap. Then the reductions are made,
-in the order listed. Each lowers one license, if a license that it's stacked with still costs
-something, and stops at the floor:
+A license's fees are added up, and brought within its floor and cap. Next comes any regional rate:
+
+    "regional_rates": [{"sold_in": ["IN", "CN"], "percent_off": 50}]
+
+A market gets the first rate that lists its country of sale, and no other, wherever the device is
+made. Either list may be empty. The percentage comes off after the cap, whether or not another
+license is paid, and **stops at the floor**. A charge's `regional_discount` is the amount taken off
+per device, or 0. The report shows it as `A: 0.20 (fees 0.40; regional discount 0.20)`.
+
+Then the reductions are made on what's left, in the order listed. Each lowers one license, if a
+license that it's stacked with still costs something, and stops at the floor:
 
 | Relief | Means |
 |-|-|
@@ -113,13 +121,20 @@ it accepts, this is proved of who is paid in each market:
 - A right is listed under the highest-ranked license that covers it with one of those fees.
 - A license is charged at most once per device, and only if it provides a right that the device
   uses, in a country of manufacture or sale that's in its territory.
+- Changing the regional rates changes neither which licenses are charged nor the rights listed under
+  them, as long as both designs are accepted.
 
 This is proved of the amounts in each market's bill, to the millionth:
 
 - A license's fees are those with a right listed under them, each counted once at its price. A share
   of components counts just the components on which its rights are listed.
-- What's due is those fees, brought within the floor and the cap, less the cuts that are listed.
-  It's never below the floor or above the cap, or more than it would be with no reductions.
+- What's due is those fees, brought within the floor and the cap, less the regional discount and the
+  cuts that are listed. It's never below the floor or above the cap, or more than it would be with
+  no reductions.
+- The regional discount is that of the first rate that lists the country of sale, taken after the
+  cap and stopped at the floor. With no such rate, it's 0.
+- Adding, removing or changing rates that don't list a market's country of sale changes nothing in
+  its bill, as long as both designs are accepted.
 - The cuts are exactly those that come of making every reduction in the stated order, across all the
   licenses, with each seeing what the earlier ones left.
 - A market's cost per device is the sum of its charges, and its total is that times its units.
@@ -158,10 +173,10 @@ These are only tested:
   all of the above still holds.
 
 In case a rule itself is misstated, the tests also use worked examples, and compare 2,000 random
-designs with a separate plain model, with yearly terms and without. They also try the rules for who
-is paid on wrong bills, to see that those are refused. That an amount or a count isn't negative, a
-percentage is 0 to 100, a name isn't blank and a country is two capitals is checked as a design is
-read or built.
+designs with a separate plain model, with and without yearly terms and regional rates. They also try
+the rules for who is paid on wrong bills, to see that those are refused. That an amount or a count
+isn't negative, a percentage is 0 to 100, a name isn't blank and a country is two capitals is
+checked as a design is read or built.
 
 A design with 50 features, 150 licenses and 200 markets takes 5 to 10 seconds and about 75 MB, if
 each license has two rights of its own. If each also lists all the rights of those before it, that's
