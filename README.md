@@ -108,60 +108,64 @@ the smaller rules.
 
 ## What's proved, and what's only tested
 
-These are claims on `assess`, in the terms of src/rules.stet and src/rules/. For every design that
-it accepts, this is proved of who is paid in each market:
+These are claims on `assess`, in the terms of src/rules.stet and src/rules/. They hold for every
+design that it accepts. A rule that compares two designs holds if both are accepted, since a change
+can make a design too large.
 
-- Every right that the device uses is listed exactly once for its component and country: as the
-  supplier's if that covers it, or else under a license if any offers it, or else as unlicensed.
-  Nothing else is listed.
-- Each fee with a right listed under it buys something that we need, and that neither a supplier nor
-  any other such fee covers.
-- That fee is due by rank for the same thing. So a right that a pool offers never makes an ordinary
-  license's fee due, and of two fees that could each be struck out, it's the lower that goes.
-- A right is listed under the highest-ranked license that covers it with one of those fees.
+This is proved of who is paid in each market. A right here means a right on one component in one
+country. Pools rank above other licenses, and after that the one listed first ranks higher. Price
+plays no part, so the bill may not be the cheapest possible.
+
+- Every right that the device uses is listed exactly once: as the supplier's if that covers it, or
+  else under a license if any offers it, or else as unlicensed. Nothing else is listed.
+- Each fee that we pay buys at least one right that we need, and that neither a supplier nor any
+  other fee that we pay covers.
+- No higher-ranked license offers that right. So a right that a pool offers is never the reason for
+  paying an ordinary license, and of two fees that could each be struck out, the lower-ranked goes.
+- A right is listed under the highest-ranked license that covers it with a fee that we pay.
 - A license is charged at most once per device, and only if it provides a right that the device
   uses, in a country of manufacture or sale that's in its territory.
-- Changing the regional rates changes neither which licenses are charged nor the rights listed under
-  them, as long as both designs are accepted.
+- Regional rates change neither which licenses are charged nor the rights listed under them.
 
 This is proved of the amounts in each market's bill, to the millionth:
 
-- A license's fees are those with a right listed under them, each counted once at its price. A share
-  of components counts just the components on which its rights are listed.
-- What's due is those fees, brought within the floor and the cap, less the regional discount and the
-  cuts that are listed. It's never below the floor or above the cap, or more than it would be with
-  no reductions.
+- The fees that we pay are those with a right listed under them, each counted once at its price. A
+  share of components counts just the components on which its rights are listed.
+- What's due for a license is those fees, brought within its floor and cap, less the regional
+  discount and the reductions that are shown. It's never below the floor or above the cap, or more
+  than it would be with no reductions.
 - The regional discount is that of the first rate that lists the country of sale, taken after the
   cap and stopped at the floor. With no such rate, it's 0.
-- Adding, removing or changing rates that don't list a market's country of sale changes nothing in
-  its bill, as long as both designs are accepted.
-- The cuts are exactly those that come of making every reduction in the stated order, across all the
-  licenses, with each seeing what the earlier ones left.
+- A regional rate changes no bill in a market whose country of sale it doesn't list.
+- The reductions are made in the stated order, across all the licenses, and each sees what the
+  earlier ones left. The bill shows exactly what each takes.
 - A market's cost per device is the sum of its charges, and its total is that times its units.
 
 This is proved of the year, to the millionth:
 
 - There's one account for each license that's charged for a device, in the design's order, and none
-  for any other. Its six figures are those of the five steps in NOTES.md.
-- No discount takes a license below its floor times its devices. Before its fixed fee, an account is
-  within its minimum and maximum.
-- Reordering the lines of sales, or splitting one line's units over two, changes no account, as long
-  as both designs are accepted. Each line's bill has to fit the size limit on its own.
+  for any other. Its figures are worked out exactly as NOTES.md says.
+- No discount takes a license below its floor times its devices, though its yearly maximum can.
+  Before its fixed fee, an account is within its minimum and maximum.
+- Reordering the lines of sales, or splitting one line's units over two, changes no account.
 - The design's total is the sum of its accounts, and its cost per device is the rounded average.
   With no yearly terms, that total is also the sum of the markets' bills.
-- Each feature has one saving. It's the total less that of the design without the feature, whose
-  bills and accounts keep all these rules too, and its figure per device is the rounded average. All
-  that goes with a feature is the components that it alone adds, and every mention of them.
+- Each feature has one saving, which is what the total falls by without it, under these same rules.
+  Its figure per device is the rounded average.
+- A dropped feature takes along the components that it alone adds, and every mention of them, even
+  another feature's use of a right on one. Nothing else in the design changes.
 
 This is proved of which designs are accepted:
 
 - `assess` fails with a `Mistake` exactly when the design has one that NOTES.md lists, other than an
   unknown field, which only JSON can have.
-- It accepts any other design that's small enough. It's enough that the devices number at most 9.2
-  quintillion, and that each of these is at most 9.2 trillion: the components' total price, each
-  license's fees before its cap, and the royalties, per device and in all, if every license were
-  paid for all its fees in every market with no reductions. To the royalties in all, add every
-  license's minimum and fixed fee.
+- It accepts any other design with at most 9.2 quintillion devices, if each of these is at most 9.2
+  trillion:
+  - the components' total price;
+  - each license's fees per device, all added up, before its cap;
+  - the royalties, per device and for the year, if every license were paid all its fees in every
+    market, within its floor and cap. Take nothing off for regional rates, reductions, tiers or
+    maximums, and add every minimum and fixed fee to the year's.
 - It always ends, and doesn't panic, unless memory runs out.
 
 The proofs start at a `Design` and stop at an `Assessment`, and they trust Stet's standard library.
