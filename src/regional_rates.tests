@@ -3,7 +3,7 @@ import ./design { Country, Design, License, Reduction, RegionalRate, Sale }
 import ./money { Amount, Percent }
 import ./report
 import ./royalties { Need, assess }
-import ./samples { camera, flat_license, sold, tier }
+import ./samples { camera, flat_license, lines_for_a, sold, tier }
 
 fn rate(sold_in: [Country], percent_off: Percent) -> RegionalRate {
   RegionalRate { sold_in, percent_off }
@@ -28,13 +28,6 @@ fn with_a_alone() -> Design {
 fn amounts(design: Design) -> List<(Amount, Amount)> {
   charges = assess(design).markets.flat_map(market => market.charges)
   charges.map(charge => (charge.regional_discount, charge.due))
-}
-
-// A's line in each market's bill.
-fn lines_for_a(design: Design) -> List<Text> {
-  shown = report.text(assess(design))
-  (bills, _) = shown.cut_text("For the year")
-  bills.lines().filter(line => line.starts_with("  A: ")).map(line => Text(line.trim()))
 }
 
 test "a rate goes by the country of sale, and the year has one account" {

@@ -1,6 +1,8 @@
-// Small designs for the tests to start from.
+// Small designs for the tests to start from, and a way to read their reports.
 import ./design { Component, Country, Design, Feature, Fee, License, Name, Sale, Tier, Use, Yearly }
 import ./money { Amount, Percent, Units }
+import ./report
+import ./royalties { assess }
 
 pub fn sale(made_in: Country, sold_in: Country) -> Sale {
   Sale { made_in, sold_in, units: 100, device_price: 400 }
@@ -63,4 +65,11 @@ pub fn tier(above: Units, percent_off: Percent) -> Tier { Tier { above, percent_
 pub fn tiered_license() -> License {
   tiers = [tier(0, 100), tier(100_000, 0), tier(5_000_000, 50)]
   license_a(0.20, Yearly { tiers, maximum: 9_750_000 })
+}
+
+// A's line in each market's bill.
+pub fn lines_for_a(design: Design) -> List<Text> {
+  shown = report.text(assess(design))
+  (bills, _) = shown.cut_text("For the year")
+  bills.lines().filter(line => line.starts_with("  A: ")).map(line => Text(line.trim()))
 }
