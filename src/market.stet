@@ -42,6 +42,7 @@ pub fn price(design: Design, sale: Sale) -> Market {
 
   claim if succeeds and rules.has_distinct_names(design.licenses) {
     rules.makes_every_reduction(design.reductions, sale.device_price, result.charges)
+      and rules.keeps_to_ceilings(design.reductions, sale.device_price, result.charges)
   }
 
   claim if succeeds { rules.adds_up(result) }

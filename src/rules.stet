@@ -31,6 +31,7 @@ pub spec fn is_fair(design: Design, market: Market) -> Bool {
     and stays_within_limits(design, market.charges)
     and cuts_follow_order(design.reductions, market.charges)
     and makes_every_reduction(design.reductions, market.sale.device_price, market.charges)
+    and keeps_to_ceilings(design.reductions, market.sale.device_price, market.charges)
     and raises_no_royalty(design, market.sale, market.charges)
     and overlooks_nothing(design, market)
     and misreports_nothing(design, market)

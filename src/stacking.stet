@@ -12,6 +12,7 @@ pub fn reduced(charges: [Charge], reductions: [Reduction], device_price: Amount)
   claim if succeeds { rules.cuts_follow_order(reductions, result) }
   claim if succeeds and have_distinct_licenses(charges) {
     rules.makes_every_reduction(reductions, device_price, result)
+      and rules.keeps_to_ceilings(reductions, device_price, result)
   }
 
   claim if succeeds { total_due(result) <= total_due(charges) }

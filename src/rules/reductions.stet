@@ -27,6 +27,30 @@ pub spec fn raises_no_royalty(design: Design, sale: Sale, charges: [Charge]) -> 
   }
 }
 
+// A license with a ceiling, together with those that it's stacked with, costs no more than that
+// ceiling, unless it's at its floor. This says nothing of how the reductions are made.
+pub spec fn keeps_to_ceilings(
+  reductions: [Reduction],
+  device_price: Money,
+  charges: [Charge],
+) -> Bool {
+  every reduction in reductions { keeps_to_ceiling(reduction, device_price, charges) }
+}
+
+pub spec fn keeps_to_ceiling(reduction: Reduction, device_price: Money, charges: [Charge]) -> Bool {
+  others =
+    charges.sum(charge => if stacks_with(reduction, charge.license) { charge.due.units } else { 0 })
+  every charge in charges {
+    if charge.license == reduction.license and charge.due > charge.floor {
+      match reduction.relief {
+        :ceiling(amount) => charge.due.units + others <= amount.units
+        :ceiling_percent(rate) => charge.due.units + others <= share(device_price.units, rate)
+        :percent_off(_) | :offset_percent(_) => true
+      }
+    }
+  }
+}
+
 pub spec fn as_billed(charge: Charge) -> Royalty {
   cuts = charge.cuts.map(cut => Deduction {
     step: cut.step,
