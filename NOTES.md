@@ -33,6 +33,8 @@
 15. A regional rate changes no bill in a market whose country of sale it doesn't list.
 16. A regional rate never changes which licenses are charged, or the rights listed under them.
 17. A charge's working, with its regional discount and its reductions, comes to exactly what's due.
+18. In every market's bill, a charged license with a ceiling, together with those that it's stacked
+    with, costs no more than that ceiling, unless it's at its floor.
 
 ## Other rules
 
@@ -58,7 +60,8 @@
   cap. The amount is rounded as usual, and stops at the floor. `regional_discount` is what was
   really taken off, and the report shows it, before any reductions, if it's more than 0.
 - A license that a regional rate brings to 0.00 is still charged and has an account. Like any that
-  costs nothing, it earns no other license a reduction, so a rate can raise a market's bill.
+  costs nothing, it earns no other license a `percent_off` or an offset, so a rate can raise a
+  market's bill.
 - Reductions are made in the order of the design's `reductions` list, after floors, caps and
   regional rates. Each one sees the amounts that the ones before it left.
 - A design's sales are one year's. Yearly terms come after the markets' bills, and change nothing in

@@ -70,8 +70,9 @@ made. Either list may be empty. The percentage comes off after the cap, whether 
 license is paid, and **stops at the floor**. A charge's `regional_discount` is the amount taken off
 per device, or 0. The report shows it as `A: 0.20 (fees 0.40; regional discount 0.20)`.
 
-Then the reductions are made on what's left, in the order listed. Each lowers one license, if a
-license that it's stacked with still costs something, and stops at the floor:
+Then the reductions are made on what's left, in the order listed. Each lowers one license, and
+stops at the floor. A ceiling applies whenever its license is charged, even alone. The other two
+reliefs need a license that it's stacked with to still cost something:
 
 | Relief | Means |
 |-|-|
@@ -139,6 +140,8 @@ This is proved of the amounts in each market's bill, to the millionth:
 - A regional rate changes no bill in a market whose country of sale it doesn't list.
 - The reductions are made in the stated order, across all the licenses, and each sees what the
   earlier ones left. The bill shows exactly what each takes.
+- A charged license with a ceiling, together with those that it's stacked with, costs no more than
+  that ceiling, unless it's at its floor.
 - A market's cost per device is the sum of its charges, and its total is that times its units.
 
 This is proved of the year, to the millionth:

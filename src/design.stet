@@ -73,7 +73,8 @@ pub type Price =
   | percent_of_module(Percent)      // of all the components in the device
   | percent_of_components(Percent)  // of those on which the fee's rights are left to pay for
 
-// A clause that lowers one license's royalty when others are paid on the same device.
+// A clause that lowers one license's royalty, in view of the others that are paid on the same
+// device. A ceiling applies even if none is.
 pub data Reduction {
   license: Name,
   stacked_with: List<Name>? = none,  // none if every other license counts

@@ -132,7 +132,8 @@ fn bill(design: Design, sale: Sale, dropped: Name?) -> Map<Text, Int> {
       if is_named and name != reduction.license { others += royalty }
     }
 
-    if others == 0 { continue }
+    needs_another = reduction.relief is :percent_off(_) | :offset_percent(_)
+    if needs_another and others == 0 { continue }
     lowered = match reduction.relief {
       :percent_off(rate) => own - share(own, rate)
       :offset_percent(rate) => own - share(others, rate)

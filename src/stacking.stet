@@ -29,7 +29,13 @@ pub fn reduced(charges: [Charge], reductions: [Reduction], device_price: Amount)
         == after_reductions(charges.map(as_billed), reductions[..at], device_price)
     }
 
+    invariant if have_distinct_licenses(charges) {
+      rules.keeps_to_ceilings(reductions[..at], device_price, current)
+    }
+
+    spec before = current
     reduce(edit current, reduction, at + 1, device_price)
+    proof ceilings_stay_kept(reductions[..at], device_price, before, current)
   }
 
   // Adding the cuts back gives the amounts that the replay started from.
@@ -59,6 +65,20 @@ pub spec fn only_lowered(before: [Charge], after: [Charge]) -> Bool {
   }
 }
 
+// No later reduction can undo a ceiling, since it raises nothing.
+proof fn ceilings_stay_kept(
+  made: [Reduction],
+  device_price: Amount,
+  before: [Charge],
+  after: [Charge],
+) {
+  require only_lowered(before, after)
+
+  claim if rules.keeps_to_ceilings(made, device_price, before) {
+    rules.keeps_to_ceilings(made, device_price, after)
+  }
+}
+
 fn reduce(edit charges: [Charge], reduction: Reduction, step: Int, device_price: Amount) {
   claim only_lowered(old charges, charges)
   claim every at, charge in charges {
@@ -71,7 +91,8 @@ fn reduce(edit charges: [Charge], reduction: Reduction, step: Int, device_price:
 
   claim if succeeds and have_distinct_licenses(old charges) {
     charges.map(as_billed)
-      == after_reduction((old charges).map(as_billed), reduction, step, device_price)
+        == after_reduction((old charges).map(as_billed), reduction, step, device_price)
+      and rules.keeps_to_ceiling(reduction, device_price, charges)
   }
 
   claim total_due(charges) <= total_due(old charges)
@@ -81,7 +102,6 @@ fn reduce(edit charges: [Charge], reduction: Reduction, step: Int, device_price:
 
   target = charges.find_where(charge => charge.license == reduction.license) else return
   stacked = stacked_total(charges, reduction)
-  if stacked == 0 { return }
 
   edit charge = charges[target]
   offered = relief_amount(reduction.relief, charge.due, stacked, device_price)
@@ -122,13 +142,14 @@ fn is_stacked_with(reduction: Reduction, license: Name) -> Bool {
   }
 }
 
+// A ceiling applies even if the others cost nothing, and the other reliefs don't.
 fn relief_amount(relief: Relief, due: Amount, stacked: Amount, device_price: Amount) -> Amount {
   claim if succeeds {
     result.units == rules.relief_offered(relief, due.units, stacked.units, device_price)
   }
 
   match relief {
-    :percent_off(percent) => percent_of(due, percent)
+    :percent_off(percent) => if stacked > 0 { percent_of(due, percent) } else { 0 }
     :offset_percent(percent) => percent_of(stacked, percent)
     :ceiling(ceiling) => excess(total([due, stacked]), ceiling)
     :ceiling_percent(percent) => excess(total([due, stacked]), percent_of(device_price, percent))

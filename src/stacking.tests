@@ -24,9 +24,10 @@ test "only the licenses that are named count as stacked, and each counts once" {
   expect dues(stack, [offset]) == [3, 2, 1]
 }
 
-test "nothing is reduced unless both the license and another are paid" {
+test "a reduction needs its license to be paid, and another too unless it's a ceiling" {
   expect dues([charge("A", 4)], [on("A", :percent_off(25))]) == [4]
-  expect dues([charge("A", 4), charge("Free", 0)], [on("A", :ceiling(1))]) == [4, 0]
+  expect dues([charge("A", 4), charge("Free", 0)], [on("A", :percent_off(25))]) == [4, 0]
+  expect dues([charge("A", 4), charge("Free", 0)], [on("A", :ceiling(1))]) == [1, 0]
   expect dues(stack, [on("Absent", :percent_off(25))]) == [4, 2, 1]
 }
 

@@ -94,7 +94,7 @@ pub spec fn stacks_with(reduction: Reduction, license: Name) -> Bool {
   named.has(license)
 }
 
-// A reduction only touches its own license, and only while the others cost something.
+// A reduction only touches its own license.
 pub spec fn relieved(
   royalty: Royalty,
   reduction: Reduction,
@@ -103,7 +103,7 @@ pub spec fn relieved(
   device_price: Money,
 ) -> Royalty {
   offered = relief_offered(reduction.relief, royalty.due, others, device_price)
-  if royalty.license != reduction.license or others == 0 or offered == 0 { return royalty }
+  if royalty.license != reduction.license or offered == 0 { return royalty }
   due = min(royalty.due, max(royalty.due - offered, royalty.floor))
   cut = Deduction { step, offered, taken: royalty.due - due }
   Royalty { ..royalty, due, cuts: royalty.cuts + [cut] }
@@ -111,7 +111,7 @@ pub spec fn relieved(
 
 pub spec fn relief_offered(relief: Relief, own: Int, others: Int, device_price: Money) -> Int {
   match relief {
-    :percent_off(percent) => share(own, percent)
+    :percent_off(percent) => if others == 0 { 0 } else { share(own, percent) }
     :offset_percent(percent) => share(others, percent)
     :ceiling(amount) => max(own + others - amount.units, 0)
     :ceiling_percent(percent) => max(own + others - share(device_price.units, percent), 0)
