@@ -44,6 +44,12 @@ test "a design with a mistake isn't assessed" {
   expect assess(phone([license, license])) fails Mistake.repeated_name(:license, "Steady")
 }
 
+test "a license with no fees is accepted, and isn't charged" {
+  design = phone([License { name: "Empty", territory: :worldwide, fees: [], floor: 1 }])
+  expect assess(design).markets[0].charges.is_empty()
+  expect assess(design).total == 0
+}
+
 test "totals that are too large are refused" {
   var design = phone([flat_license("Steady", ["ois"], 5_000_000)])
   design.sales[0].units = 1_000_000

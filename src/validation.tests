@@ -68,3 +68,11 @@ test "some device has to be sold" {
   expect verdict_after(d => d.sales.clear()) == message
   expect verdict_after(d => d.sales[0].units = 0) == message
 }
+
+test "a fee has to have a right, though a license needn't have a fee" {
+  message = "license 'Sharp' has a fee with no rights, which would never be charged"
+  for_nothing = Fee { rights: [], price: :per_device(0.25) }
+  expect verdict_after(d => d.licenses[1].fees.push(for_nothing)) == message
+  expect verdict_after(d => d.licenses[1].fees = [for_nothing]) == message
+  expect verdict_after(d => d.licenses[1].fees = []) == "valid"
+}
