@@ -18,6 +18,7 @@ pub spec fn is_sound_feature(design: Design, feature: Feature) -> Bool {
 
 pub spec fn is_sound_license(design: Design, license: License) -> Bool {
   (if license.cap is some(cap) { license.floor <= cap })
+    and (every fee in license.fees { fee.rights.size > 0 })
     and has_no_repeat(license.fees.flat_map(fee => fee.rights))
     and are_sound_terms(license.yearly)
     and if license.components is some(names) {
