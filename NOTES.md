@@ -35,6 +35,7 @@
 17. A charge's working, with its regional discount and its reductions, comes to exactly what's due.
 18. In every market's bill, a charged license with a ceiling, together with those that it's stacked
     with, costs no more than that ceiling, unless it's at its floor.
+19. No accepted design has a fee without rights.
 
 ## Other rules
 
@@ -99,8 +100,8 @@
   that was worth more, or a fee that had struck out a dearer one. Each feature is dropped on its
   own, so savings don't add up.
 - A design is refused if it has an unknown field, two components, features or licenses of one name,
-  a reference to a component or license that isn't there, a right listed twice in one license, a
-  floor above its cap, a yearly minimum above its maximum, tiers whose `above` doesn't strictly
-  rise, a license stacked with itself, or no devices sold.
+  a reference to a component or license that isn't there, a right listed twice in one license, a fee
+  with no rights, a floor above its cap, a yearly minimum above its maximum, tiers whose `above`
+  doesn't strictly rise, a license stacked with itself, or no devices sold.
 - In the JSON output, a charge's `position` counts the design's licenses from 0, and a cut's `step`
   counts its reductions from 1.

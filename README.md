@@ -81,6 +81,14 @@ reliefs need a license that it's stacked with to still cost something:
 | `ceiling` | lowers this royalty until it and the others come to no more than an amount |
 | `ceiling_percent` | the same, up to a share of the device's price |
 
+## Slips that are refused
+
+These would silently change the bill, so a design that has one is refused. NOTES.md lists the other
+reasons.
+
+- **A fee with no rights**, which could never be charged. The message names its license. A license
+  may have `"fees": []`, and then isn't charged.
+
 ## The year
 
 A design's sales are one year's. Each license that's charged for at least one device, even at 0.00,

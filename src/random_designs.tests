@@ -121,7 +121,7 @@ fn license(edit rng: Rng, name: Name) -> License {
     fees: [
       Fee { rights: granted[..split], price: price(edit rng) },
       Fee { rights: granted[split..], price: price(edit rng) },
-    ],
+    ].filter(fee => not fee.rights.is_empty()),
     floor,
     cap: if one_in(edit rng, 2) { floor + amount(edit rng, 4) } else { none },
   }

@@ -15,6 +15,7 @@ pub type Mistake =
   | repeated_name(kind: Kind, name: Text)
   | unknown_name(kind: Kind, name: Text, place: Text)
   | right_priced_twice(license: Text, right: Text)
+  | fee_without_rights(license: Text)
   | floor_above_cap(license: Text)
   | minimum_above_maximum(license: Text)
   | tiers_not_rising(license: Text)
@@ -27,6 +28,8 @@ pub Mistake is Shown {
       :repeated_name(kind, name) => "two {kind.noun}s are named '{name}'"
       :unknown_name(kind, name, place) => "{place} names '{name}', which isn't a {kind.noun}"
       :right_priced_twice(license, right) => "license '{license}' lists the right '{right}' twice"
+      :fee_without_rights(license) =>
+        "license '{license}' has a fee with no rights, which would never be charged"
       :floor_above_cap(license) => "license '{license}' has a floor above its cap"
       :minimum_above_maximum(license) => "license '{license}' has a minimum above its maximum"
       :tiers_not_rising(license) => "license '{license}' has tiers whose 'above' doesn't rise"
@@ -85,6 +88,9 @@ fn check_license(license: License, components: Set<Text>) {
 
   proof shared_right_repeats(license.fees)
   check_yearly(license.yearly, license.name)
+  if license.fees.any(fee => fee.rights.is_empty()) {
+    fail Mistake.fee_without_rights(license.name)
+  }
 }
 
 fn check_yearly(terms: Yearly, license: Str) {
