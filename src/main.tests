@@ -162,6 +162,8 @@ test "each failure has a message and an exit code, and prints no figures" with s
       == failure(1, "license 'Periscope' has a minimum above its maximum")
     expect run_command("", input: example.replace(`["folded optics"]`, "[]"))
       == failure(1, "license 'Periscope' has a fee with no rights, which would never be charged")
+    expect run_command("", input: example.replace(`["lens shift"], "t`, `["Lens Shift "], "t`))
+      == failure(1, "one right is spelled both 'lens shift' and 'Lens Shift '")
     expect run_command("", input: example.replace("2000000", "20000000000000"))
       == failure(1, "a total is over 9.2 trillion in money, or 9.2 quintillion devices")
   })

@@ -1,0 +1,47 @@
+// Which spellings of a right are refused side by side, and which are different rights.
+import ./design { Component, Design, Feature, Name, SupplierCover }
+import ./royalties { assess }
+import ./samples { camera, flat_license, sold }
+
+// The one feature uses "lens shift", and A charges 0.40 for it.
+fn with_lens_shift() -> Design {
+  var design = camera([flat_license("A", ["lens shift"], 0.40)], [sold("IN", 1_000_000, 600)])
+  design.features[0].uses[0].right = "lens shift"
+  design.without("y")
+}
+
+fn covering(right: Name) -> Design {
+  var design = with_lens_shift()
+  design.components[0].supplier_covers = [SupplierCover { rights: [right], territory: :worldwide }]
+  design
+}
+
+fn verdict(design: Design) -> Text {
+  _ = assess(design) catch refusal { return "{refusal}" }
+  "accepted"
+}
+
+test "a supplier's right that differs only in case or outer spaces is refused" {
+  right: Name = each("Lens Shift", "lens shift ", " LENS SHIFT")
+  expect verdict(covering(right)) == "one right is spelled both 'lens shift' and '{right}'"
+}
+
+test "so is a fee's" {
+  var design = with_lens_shift()
+  design.licenses[0].fees[0].rights = ["Lens shift"]
+  expect verdict(design) == "one right is spelled both 'lens shift' and 'Lens shift'"
+}
+
+test "the same spelling is the same right, and any other difference makes another" {
+  expect assess(covering("lens shift")).total == 0
+  expect assess(covering("lens-shift")).total == 400_000
+}
+
+test "other names may differ only in case or outer spaces" {
+  var design = with_lens_shift()
+  design.components.push(Component { name: "Lens ", price: 1 })
+  design.features.push(Feature { name: "X" })
+  design.licenses.push(flat_license("a", ["lens shift"], 0.10))
+  design.licenses.push(flat_license("Lens Shift", ["lens shift"], 0.10))
+  expect assess(design).total == 400_000
+}
