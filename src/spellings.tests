@@ -1,5 +1,5 @@
 // Which spellings of a right are refused side by side, and which are different rights.
-import ./design { Component, Design, Feature, Name, SupplierCover }
+import ./design { Component, Design, Feature, Fee, Name, SupplierCover, Use }
 import ./royalties { assess }
 import ./samples { camera, flat_license, sold }
 
@@ -44,4 +44,57 @@ test "other names may differ only in case or outer spaces" {
   design.licenses.push(flat_license("a", ["lens shift"], 0.10))
   design.licenses.push(flat_license("Lens Shift", ["lens shift"], 0.10))
   expect assess(design).total == 400_000
+}
+
+// The spellings in one row are of one right. No two rows are, however alike they look.
+const spellings: List<List<Name>> = [
+  ["a z", "A z", "a Z", " a z", "a z  ", " A Z "],
+  ["a  z"],
+  ["az"],
+  ["a z\t", "A Z\t "],
+  ["\na z"],
+  ["a z\u{a0}"],
+  ["é"],
+  ["É", "É "],
+  ["["],
+  ["\{"],
+]
+
+type Place = use | cover | fee
+
+// Names a right in a new feature, component or license.
+fn add_right(edit design: Design, place: Place, right: Name) {
+  name = "extra {design.features.size} {design.components.size} {design.licenses.size}"
+  match place {
+    :use => design.features.push(Feature { name, uses: [Use { right, component: "lens" }] })
+    :cover => {
+      cover = SupplierCover { rights: ["spare", right], territory: :countries([]) }
+      design.components.push(Component { name, price: 0, supplier_covers: [cover] })
+    }
+    :fee => {
+      var license = flat_license(name, ["spare"], 0)
+      license.fees.push(Fee { rights: [right], price: :per_device(0) })
+      design.licenses.push(license)
+    }
+  }
+}
+
+test "two spellings are refused exactly when they're of one right, wherever they are" {
+  first_place = each(Place.all)
+  second_place = each(Place.all)
+  for row in spellings {
+    for first in row {
+      for second in spellings.flat_map(any_row => any_row) {
+        var design = with_lens_shift()
+        add_right(edit design, first_place, first)
+        add_right(edit design, second_place, second)
+        said = verdict(design)
+        if first != second and row.has(second) {
+          expect said.contains("'{first}'") and said.contains("'{second}'")
+        } else {
+          expect (first, second, said) == (first, second, "accepted")
+        }
+      }
+    }
+  }
 }

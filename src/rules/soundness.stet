@@ -8,7 +8,23 @@ pub spec fn is_sound(design: Design) -> Bool {
     and (every feature in design.features { is_sound_feature(design, feature) })
     and (every license in design.licenses { is_sound_license(design, license) })
     and (every reduction in design.reductions { is_sound_reduction(design, reduction) })
+    and spells_each_right_one_way(design)
     and any sale in design.sales { sale.units > 0 }
+}
+
+pub spec fn spells_each_right_one_way(design: Design) -> Bool {
+  every one: Text {
+    every other: Text {
+      if has_right(design, one) and has_right(design, other) and are_spelled_alike(one, other) {
+        one == other
+      }
+    }
+  }
+}
+
+// They differ at most in the case of the letters A to Z, and in spaces at either end.
+pub spec fn are_spelled_alike(one: Text, other: Text) -> Bool {
+  one.trim_chars(" ").lower_ascii() == other.trim_chars(" ").lower_ascii()
 }
 
 pub spec fn is_sound_feature(design: Design, feature: Feature) -> Bool {
@@ -40,6 +56,16 @@ pub spec fn is_sound_reduction(design: Design, reduction: Reduction) -> Bool {
 
 pub spec fn has_component(design: Design, name: Text) -> Bool {
   any component in design.components { component.name == name }
+}
+
+pub spec fn has_right(design: Design, name: Text) -> Bool {
+  (any feature in design.features { any use in feature.uses { use.right == name } })
+    or (any component in design.components {
+      any cover in component.supplier_covers { any right in cover.rights { right == name } }
+    })
+    or any license in design.licenses {
+      any fee in license.fees { any right in fee.rights { right == name } }
+    }
 }
 
 pub spec fn has_license(design: Design, name: Text) -> Bool {
