@@ -35,7 +35,8 @@
 17. A charge's working, with its regional discount and its reductions, comes to exactly what's due.
 18. In every market's bill, a charged license with a ceiling, together with those that it's stacked
     with, costs no more than that ceiling, unless it's at its floor.
-19. No accepted design has a fee without rights.
+19. No accepted design has a fee without rights, or one right in two spellings that differ only in
+    the case of the letters A to Z, in spaces at either end, or both.
 
 ## Other rules
 
@@ -90,7 +91,8 @@
   weighted by units and rounded to the nearest millionth, with a half going away from zero.
 - A right that nobody offers in a country is reported as unlicensed, and adds no cost. It isn't an
   error, since there may be no patent there.
-- Names are compared exactly. Rights aren't declared, so a misspelled one is a different right.
+- Names are compared exactly. Rights aren't declared, so a misspelled one is a different right,
+  unless rule 19 refuses it. A space there is U+0020 alone, and not a tab or a no-break space.
 - A country is any two capital letters. There are no regions, so "EU" doesn't include "DE".
 - A component that no feature adds is always in the device. One that several add stays until the
   last of them is dropped. When it goes, so do other features' uses of rights on it, and licenses
@@ -100,8 +102,9 @@
   that was worth more, or a fee that had struck out a dearer one. Each feature is dropped on its
   own, so savings don't add up.
 - A design is refused if it has an unknown field, two components, features or licenses of one name,
-  a reference to a component or license that isn't there, a right listed twice in one license, a fee
-  with no rights, a floor above its cap, a yearly minimum above its maximum, tiers whose `above`
-  doesn't strictly rise, a license stacked with itself, or no devices sold.
+  a reference to a component or license that isn't there, a right listed twice in one license, one right
+  in two spellings (rule 19), a fee with no rights, a floor above its cap, a yearly minimum above
+  its maximum, tiers whose `above` doesn't strictly rise, a license stacked with itself, or no
+  devices sold.
 - In the JSON output, a charge's `position` counts the design's licenses from 0, and a cut's `step`
   counts its reductions from 1.

@@ -88,6 +88,10 @@ reasons.
 
 - **A fee with no rights**, which could never be charged. The message names its license. A license
   may have `"fees": []`, and then isn't charged.
+- **One right in two spellings** that differ only in the case of the letters A to Z, in spaces at
+  either end, or both, anywhere in the features' uses, the suppliers' covers and the fees. The
+  message shows both. **Other misspellings go unnoticed:** "lens-shift" is a different right from
+  "lens shift", so a supplier's cover for one doesn't stop us paying for the other.
 
 ## The year
 

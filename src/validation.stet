@@ -2,7 +2,7 @@
 
 pub module
 
-import ./design { Design, Fee, License, Reduction, Yearly }
+import ./design { Design, Fee, License, Name, Reduction, Yearly }
 import ./rules { has_no_repeat }
 
 pub table Kind | noun: Str {
@@ -15,6 +15,7 @@ pub type Mistake =
   | repeated_name(kind: Kind, name: Text)
   | unknown_name(kind: Kind, name: Text, place: Text)
   | right_priced_twice(license: Text, right: Text)
+  | right_spelled_two_ways(first: Text, second: Text)
   | fee_without_rights(license: Text)
   | floor_above_cap(license: Text)
   | minimum_above_maximum(license: Text)
@@ -28,6 +29,7 @@ pub Mistake is Shown {
       :repeated_name(kind, name) => "two {kind.noun}s are named '{name}'"
       :unknown_name(kind, name, place) => "{place} names '{name}', which isn't a {kind.noun}"
       :right_priced_twice(license, right) => "license '{license}' lists the right '{right}' twice"
+      :right_spelled_two_ways(first, second) => "one right is spelled both '{first}' and '{second}'"
       :fee_without_rights(license) =>
         "license '{license}' has a fee with no rights, which would never be charged"
       :floor_above_cap(license) => "license '{license}' has a floor above its cap"
@@ -71,6 +73,39 @@ pub fn validate(design: Design) fails Mistake {
   }
 
   if design.sales.all(sale => sale.units == 0) { fail Mistake.no_devices_sold }
+  check_spellings(rights_in(design))
+}
+
+fn rights_in(design: Design) -> List<Name> {
+  claim every name: Text {
+    result.any(right => right == name) == rules.has_right(design, name)
+  }
+
+  used = design.features.flat_map(feature => feature.uses.map(use => use.right))
+  covers = design.components.flat_map(component => component.supplier_covers)
+  fees = design.licenses.flat_map(license => license.fees)
+  used + covers.flat_map(cover => cover.rights) + fees.flat_map(fee => fee.rights)
+}
+
+// Rights are compared exactly, so a second spelling would be paid for again, or go unlicensed.
+fn check_spellings(rights: [Name]) {
+  claim succeeds == every one in rights {
+    every other in rights {
+      if rules.plain_spelling(one) == rules.plain_spelling(other) { one == other }
+    }
+  }
+
+  var spellings = Map<Text, Name>()
+  for at, right in rights {
+    invariant every done in rights[..at] { spellings.get(rules.plain_spelling(done)) == done }
+    invariant every plain, kept in spellings {
+      rights[..at].has(kept) and rules.plain_spelling(kept) == plain
+    }
+
+    // Not `trim`, since a tab or a line break makes a different right.
+    first = spellings.get_or_insert(right.trim_chars(" ").lower_ascii(), right)
+    if first != right { fail Mistake.right_spelled_two_ways(first, right) }
+  }
 }
 
 fn check_license(license: License, components: Set<Text>) {

@@ -6,6 +6,19 @@ proof fn stays_sound(design: Design, dropped: Name, smaller: Design) {
   require rules.is_sound(design) and rules.is_without(design, dropped, smaller)
 
   claim rules.is_sound(smaller)
+
+  prove every feature in smaller.features { rules.is_sound_feature(smaller, feature) }
+  prove every license in smaller.licenses { rules.is_sound_license(smaller, license) }
+
+  names_no_new_right(design, dropped, smaller)
+}
+
+proof fn names_no_new_right(design: Design, dropped: Name, smaller: Design) {
+  require rules.is_without(design, dropped, smaller)
+
+  claim every name: Text {
+    if rules.has_right(smaller, name) { rules.has_right(design, name) }
+  }
 }
 
 // Only the components' price changes, and no share of it can grow.

@@ -15,17 +15,15 @@ pub spec fn is_sound(design: Design) -> Bool {
 pub spec fn spells_each_right_one_way(design: Design) -> Bool {
   every one: Text {
     every other: Text {
-      if has_right(design, one) and has_right(design, other) and are_spelled_alike(one, other) {
-        one == other
+      if has_right(design, one) and has_right(design, other) and one != other {
+        plain_spelling(one) != plain_spelling(other)
       }
     }
   }
 }
 
-// They differ at most in the case of the letters A to Z, and in spaces at either end.
-pub spec fn are_spelled_alike(one: Text, other: Text) -> Bool {
-  one.trim_chars(" ").lower_ascii() == other.trim_chars(" ").lower_ascii()
-}
+// A name without the case of its letters A to Z, or the spaces at either end.
+pub spec fn plain_spelling(name: Text) -> Text { name.trim_chars(" ").lower_ascii() }
 
 pub spec fn is_sound_feature(design: Design, feature: Feature) -> Bool {
   (every name in feature.adds { has_component(design, name) })
@@ -59,12 +57,18 @@ pub spec fn has_component(design: Design, name: Text) -> Bool {
 }
 
 pub spec fn has_right(design: Design, name: Text) -> Bool {
-  (any feature in design.features { any use in feature.uses { use.right == name } })
+  (any feature in design.features {
+    any use in feature.uses { use.right == name }
+  })
     or (any component in design.components {
-      any cover in component.supplier_covers { any right in cover.rights { right == name } }
+      any cover in component.supplier_covers {
+        any right in cover.rights { right == name }
+      }
     })
     or any license in design.licenses {
-      any fee in license.fees { any right in fee.rights { right == name } }
+      any fee in license.fees {
+        any right in fee.rights { right == name }
+      }
     }
 }
 
