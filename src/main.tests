@@ -169,6 +169,15 @@ test "each failure has a message and an exit code, and prints no figures" with s
   })
 }
 
+test "a code that would match no country is refused, with advice" with scenarios {
+  message = "license 'Imaging Pool' names 'EU', which isn't a country code: "
+    + "list the countries one by one, and note that the United Kingdom is GB"
+  with_tool(() => {
+    expect run_command("", input: example.replace(`["US", "CN"]`, `["US", "EU"]`))
+      == failure(1, message)
+  })
+}
+
 test "damaged input is assessed or refused" (position: u16, new_byte: u8?) {
   var input = copy example.bytes
   index = Int(position) % input.size

@@ -1,4 +1,4 @@
-// Small designs for the tests to start from, and a way to read their reports.
+// Small designs for the tests to start from, and ways to read what comes of them.
 import ./design { Component, Country, Design, Feature, Fee, License, Name, Sale, Tier, Use, Yearly }
 import ./money { Amount, Percent, Units }
 import ./report
@@ -72,4 +72,9 @@ pub fn lines_for_a(design: Design) -> List<Text> {
   shown = report.text(assess(design))
   (bills, _) = shown.cut_text("For the year")
   bills.lines().filter(line => line.starts_with("  A: ")).map(line => Text(line.trim()))
+}
+
+pub fn verdict(design: Design) -> Text {
+  _ = assess(design) catch refusal { return "{refusal}" }
+  "accepted"
 }

@@ -1,7 +1,7 @@
 // Which spellings of a right are refused side by side, and which are different rights.
 import ./design { Component, Design, Feature, Fee, Name, SupplierCover, Use }
 import ./royalties { assess }
-import ./samples { camera, flat_license, sold }
+import ./samples { camera, flat_license, sold, verdict }
 
 // The one feature uses "lens shift", and A charges 0.40 for it.
 fn with_lens_shift() -> Design {
@@ -14,11 +14,6 @@ fn covering(right: Name) -> Design {
   var design = with_lens_shift()
   design.components[0].supplier_covers = [SupplierCover { rights: [right], territory: :worldwide }]
   design
-}
-
-fn verdict(design: Design) -> Text {
-  _ = assess(design) catch refusal { return "{refusal}" }
-  "accepted"
 }
 
 test "a supplier's right that differs only in case or outer spaces is refused" {
