@@ -9,6 +9,7 @@ pub spec fn is_sound(design: Design) -> Bool {
     and (every license in design.licenses { is_sound_license(design, license) })
     and (every reduction in design.reductions { is_sound_reduction(design, reduction) })
     and spells_each_right_one_way(design)
+    and gives_only_countries(design)
     and any sale in design.sales { sale.units > 0 }
 }
 
@@ -24,6 +25,28 @@ pub spec fn spells_each_right_one_way(design: Design) -> Bool {
 
 // A name without the case of its letters A to Z, or the spaces at either end.
 pub spec fn plain_spelling(name: Text) -> Text { name.trim_chars(" ").lower_ascii() }
+
+pub spec fn gives_only_countries(design: Design) -> Bool {
+  (every sale in design.sales { is_country(sale.made_in) and is_country(sale.sold_in) })
+    and (every component in design.components {
+      every cover in component.supplier_covers { lists_only_countries(cover.territory) }
+    })
+    and every license in design.licenses {
+      lists_only_countries(license.territory) and every rate in license.regional_rates {
+        every code in rate.sold_in { is_country(code) }
+      }
+    }
+}
+
+pub spec fn lists_only_countries(territory: Territory) -> Bool {
+  if territory is :countries(codes) {
+    every code in codes { is_country(code) }
+  }
+}
+
+pub spec fn is_country(code: Country) -> Bool {
+  code != "EU" and code != "EP" and code != "WO" and code != "UK"
+}
 
 pub spec fn is_sound_feature(design: Design, feature: Feature) -> Bool {
   (every name in feature.adds { has_component(design, name) })
