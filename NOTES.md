@@ -93,7 +93,7 @@
   error, since there may be no patent there.
 - Names are compared exactly. Rights aren't declared, so a misspelled one is a different right,
   unless rule 19 refuses it. A space there is U+0020 alone, and not a tab or a no-break space.
-- A country is any two capital letters. There are no regions, so "EU" doesn't include "DE".
+- A country is any two capital letters but EU, EP, WO and UK. There are no regions.
 - A component that no feature adds is always in the device. One that several add stays until the
   last of them is dropped. When it goes, so do other features' uses of rights on it, and licenses
   stop naming it. A license that named no other component is then for none.
@@ -103,8 +103,8 @@
   own, so savings don't add up.
 - A design is refused if it has an unknown field, two components, features or licenses of one name,
   a reference to a component or license that isn't there, a right listed twice in one license, one right
-  in two spellings (rule 19), a fee with no rights, a floor above its cap, a yearly minimum above
-  its maximum, tiers whose `above` doesn't strictly rise, a license stacked with itself, or no
-  devices sold.
+  in two spellings (rule 19), a fee with no rights, EU, EP, WO or UK as a country, a floor above its
+  cap, a yearly minimum above its maximum, tiers whose `above` doesn't strictly rise, a license
+  stacked with itself, or no devices sold.
 - In the JSON output, a charge's `position` counts the design's licenses from 0, and a cut's `step`
   counts its reductions from 1.

@@ -16,9 +16,10 @@ read, and 3 if it can't write the assessment. If the reader of a pipe has gone, 
 ## The library
 
 `royalties.assess` takes a `Design` (src/design.stet), which you can build in code or read from
-JSON. It fails with a `validation.Mistake` if the design contradicts itself, and with
-`money.TooLarge` if a total overflows. `design.without(feature)` gives the design that a saving is
-measured against, which you can assess too. Dropping an unknown feature changes nothing.
+JSON. It fails with a `validation.Mistake` if the design contradicts itself or has one of the slips
+below, and with `money.TooLarge` if a total overflows. `design.without(feature)` gives the design
+that a saving is measured against, which you can assess too. Dropping an unknown feature changes
+nothing.
 
 To use it in another Stet project, run `stet add PATH/src camera/royalties` there, where PATH is
 this folder. That gives you `camera/royalties`, and its modules `design`, `money`, `validation` and
@@ -92,6 +93,9 @@ reasons.
   either end, or both, anywhere in the features' uses, the suppliers' covers and the fees. The
   message shows both. **Other misspellings go unnoticed:** "lens-shift" is a different right from
   "lens shift", so a supplier's cover for one doesn't stop us paying for the other.
+- **EU, EP, WO or UK as a country**, in a sale, a territory or a regional rate. List the countries
+  one by one, and write GB for the United Kingdom. **Other wrong codes go unnoticed:** any other two
+  capitals are accepted, and match only themselves.
 
 ## The year
 

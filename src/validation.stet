@@ -1,8 +1,9 @@
-// Refuses a design whose parts contradict each other, or name something that isn't there.
+// Refuses a design whose parts contradict each other, name something that isn't there, or have a
+// slip that would silently change the bill.
 
 pub module
 
-import ./design { Design, Fee, License, Name, Reduction, Yearly }
+import ./design { Country, Design, Fee, License, Name, Reduction, Territory, Yearly }
 import ./rules { has_no_repeat }
 
 pub table Kind | noun: Str {
@@ -16,6 +17,7 @@ pub type Mistake =
   | unknown_name(kind: Kind, name: Text, place: Text)
   | right_priced_twice(license: Text, right: Text)
   | right_spelled_two_ways(first: Text, second: Text)
+  | not_a_country(code: Text, place: Text)
   | fee_without_rights(license: Text)
   | floor_above_cap(license: Text)
   | minimum_above_maximum(license: Text)
@@ -30,6 +32,8 @@ pub Mistake is Shown {
       :unknown_name(kind, name, place) => "{place} names '{name}', which isn't a {kind.noun}"
       :right_priced_twice(license, right) => "license '{license}' lists the right '{right}' twice"
       :right_spelled_two_ways(first, second) => "one right is spelled both '{first}' and '{second}'"
+      :not_a_country(code, place) => "{place} names '{code}', which isn't a country code: "
+        + "list the countries one by one, and note that the United Kingdom is GB"
       :fee_without_rights(license) =>
         "license '{license}' has a fee with no rights, which would never be charged"
       :floor_above_cap(license) => "license '{license}' has a floor above its cap"
@@ -74,6 +78,43 @@ pub fn validate(design: Design) fails Mistake {
 
   if design.sales.all(sale => sale.units == 0) { fail Mistake.no_devices_sold }
   check_spellings(rights_in(design))
+  check_countries(design)
+}
+
+fn check_countries(design: Design) {
+  claim succeeds == rules.gives_only_countries(design)
+
+  for at, sale in design.sales {
+    check_codes([sale.made_in, sale.sold_in], "line {at + 1} of sales")
+  }
+
+  for component in design.components {
+    for cover in component.supplier_covers {
+      check_territory(cover.territory, "component '{component.name}'")
+    }
+  }
+
+  for license in design.licenses {
+    place = "license '{license.name}'"
+    check_territory(license.territory, place)
+    for rate in license.regional_rates { check_codes(rate.sold_in, place) }
+  }
+}
+
+fn check_territory(territory: Territory, place: Str) {
+  claim succeeds == rules.lists_only_countries(territory)
+
+  if territory is :countries(codes) { check_codes(codes, place) }
+}
+
+// Contracts and patent schedules use these four, which would match no country. They aren't in
+// Country's `where`, since a caller who built a design with one would get a panic and no advice.
+fn check_codes(codes: [Country], place: Str) {
+  claim succeeds == every code in codes { rules.is_country(code) }
+
+  for code in codes {
+    if code is "EU" | "EP" | "WO" | "UK" { fail Mistake.not_a_country(code, place) }
+  }
 }
 
 fn rights_in(design: Design) -> List<Name> {

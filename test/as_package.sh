@@ -73,6 +73,10 @@ test "a regional rate can be given, and its discount read" {
 test "each failure can be named" {
   expect royalties.assess(Design { ..camera(4), sales: [] }) fails Mistake.no_devices_sold
   expect royalties.assess(camera(9_000_000_000_000)) fails TooLarge {}
+
+  var british = camera(4)
+  british.sales[0].sold_in = "UK"
+  expect royalties.assess(british) fails Mistake.not_a_country("UK", "line 1 of sales")
 }
 END
 

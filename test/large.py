@@ -7,7 +7,8 @@ import subprocess
 
 FEATURES, RIGHTS_PER_FEATURE, LICENSES, MARKETS, UNITS = 50, 6, 150, 200, 1_000_000
 
-countries = [a + b for a in string.ascii_uppercase for b in string.ascii_uppercase][:MARKETS]
+codes = [a + b for a in string.ascii_uppercase for b in string.ascii_uppercase]
+countries = [code for code in codes if code not in ("EU", "EP", "WO", "UK")][:MARKETS]
 rights = [f"right {n}" for n in range(FEATURES * RIGHTS_PER_FEATURE)]
 
 # Each license sells two rights for 0.02, and every one of them is halved.
