@@ -52,18 +52,36 @@ test "a rate comes off after the cap" {
   expect lines_for_a(design) == ["A: 0.50 (fees 1.20; capped at 1.00; regional discount 0.50)"]
 }
 
-test "a rate stops at the floor" {
+test "a rate stops at the floor, and the report says so" {
   var design = with_a_alone()
   design.licenses[0].floor = 0.15
   expect amounts(design) == [(0.20, 0.20)]
 
+  design.licenses[0].floor = 0.20
+  expect lines_for_a(design) == ["A: 0.20 (fees 0.40; regional discount 0.20)"]
+
   design.licenses[0].floor = 0.30
   expect amounts(design) == [(0.10, 0.30)]
-  expect lines_for_a(design) == ["A: 0.30 (fees 0.40; regional discount 0.10)"]
+  expect lines_for_a(design)
+    == ["A: 0.30 (fees 0.40; regional discount 0.10, stopped at the floor)"]
+
+  design.licenses[0].floor = 0.40
+  expect lines_for_a(design)
+    == ["A: 0.40 (fees 0.40; regional discount 0.00, stopped at the floor)"]
 
   design.licenses[0].floor = 0.50
   expect amounts(design) == [(0, 0.50)]
-  expect lines_for_a(design) == ["A: 0.50 (fees 0.40; raised to the floor of 0.50)"]
+  expect lines_for_a(design) == [
+    "A: 0.50 (fees 0.40; raised to the floor of 0.50; "
+      + "regional discount 0.00, stopped at the floor)",
+  ]
+}
+
+test "where no rate applies, the floor stops nothing" {
+  var design = with_a_alone()
+  design.licenses[0].floor = 0.40
+  design.sales = [shipped("IN", "US")]
+  expect lines_for_a(design) == ["A: 0.40"]
 }
 
 test "only the first rate for a country counts, and what it takes off is rounded" {
