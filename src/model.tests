@@ -4,6 +4,7 @@ import random
 import ./design { Component, Design, Fee, License, Name, Sale, SupplierCover, Territory }
 import ./money { Percent }
 import ./random_designs { design_from, regional_design_from, regional_rate, yearly_design_from }
+import ./report
 import ./royalties
 
 data Wanted { right: Text, component: Text, country: Text }
@@ -315,6 +316,46 @@ test "with regional rates, every royalty, account and saving is the model's" {
   expect discounted.count(charge => charge.cuts.is_empty() and charge.due == charge.floor > 0) > 100
   expect discounted.count(charge => charge.cuts.any(cut => cut.taken > 0)) > 100
   expect discounted.count(charge => charge.due == 0) > 100
+}
+
+// Whether the regional rate would have left less to pay, had it not stopped at the floor.
+fn is_rate_stopped(design: Design, sale: Sale, license: License) -> Bool {
+  standing = standing_fees(design, left_by_suppliers(design, sale, none))
+  royalty = royalty_of(license, standing, fitted(design, none), sale) else panic("it's charged")
+  at_regional_rate(royalty, License { ..license, floor: 0 }, sale)
+    < at_regional_rate(royalty, license, sale)
+}
+
+test "the report says that the floor stopped a regional rate exactly when it did" {
+  var stopped = List<royalties.Charge>(), only_reached = 0
+  for seed in 0..2000 {
+    design = regional_design_from(u64(seed))
+    assessment = royalties.assess(design)
+    var expected = List<Bool>()
+    for market in assessment.markets {
+      for charge in market.charges {
+        is_stopped = is_rate_stopped(design, market.sale, design.licenses[charge.position])
+        expected.push(is_stopped)
+        if is_stopped {
+          stopped.push(charge)
+        } else if charge.regional_discount > 0 and charge.due == charge.floor {
+          only_reached += 1
+        }
+      }
+    }
+
+    shown = report.text(assessment)
+    (bills, _) = shown.cut_text("For the year")
+    lines = bills.lines().filter(line => {
+      design.licenses.any(license => line.starts_with("  {license.name}: "))
+    })
+
+    expect (seed, lines.map(line => line.contains(", stopped at the floor"))) == (seed, expected)
+  }
+
+  // The designs have to reach the cases that matter.
+  expect stopped.count(charge => charge.regional_discount == 0) > 100
+  expect stopped.count(charge => charge.regional_discount > 0) > 100 and only_reached > 100
 }
 
 test "a new rate changes no bill outside its countries, and nowhere who is paid" (seed: u64) {
