@@ -2,11 +2,7 @@
 
 ## Open questions about the spec
 
-1. **May a regional rate take a license below its floor?** The ticket takes the percentage off after
-   the cap, and doesn't mention the floor. Rule 4 says that a license never costs less than that, so
-   today the discount stops there. Half off 0.40 with a floor of 0.30 leaves 0.30 due, and
-   `regional_discount` is 0.10. If your contracts halve the floor too, that overstates what we owe,
-   and rules 4 and 12 would have to change.
+None.
 
 ## Rules that must always hold
 
@@ -37,6 +33,7 @@
     with, costs no more than that ceiling, unless it's at its floor.
 19. No accepted design has a fee without rights, or one right in two spellings that differ only in
     the case of the letters A to Z, in spaces at either end, or both.
+20. The report says that the floor stopped a regional rate exactly when it did.
 
 ## Other rules
 
@@ -60,7 +57,8 @@
 - A market gets the first of a license's regional rates that lists its country of sale, even one of
   0 percent, and no other. The percentage comes off the royalty once that's within its floor and
   cap. The amount is rounded as usual, and stops at the floor. `regional_discount` is what was
-  really taken off, and the report shows it, before any reductions, if it's more than 0.
+  really taken off, and the report shows it, before any reductions, if it's more than 0 or the floor
+  stopped it.
 - A license that a regional rate brings to 0.00 is still charged and has an account. Like any that
   costs nothing, it earns no other license a `percent_off` or an offset, so a rate can raise a
   market's bill.

@@ -71,6 +71,10 @@ made. Either list may be empty. The percentage comes off after the cap, whether 
 license is paid, and **stops at the floor**. A charge's `regional_discount` is the amount taken off
 per device, or 0. The report shows it as `A: 0.20 (fees 0.40; regional discount 0.20)`.
 
+Its `regional_offered` is what the rate would take off if it didn't stop at the floor, or 0 with no
+rate. When that's more than the discount, the report says so, even if nothing was taken off:
+`A: 0.40 (fees 0.40; regional discount 0.00, stopped at the floor)`.
+
 Then the reductions are made on what's left, in the order listed. Each lowers one license, and
 stops at the floor. A ceiling applies whenever its license is charged, even alone. The other two
 reliefs need a license that it's stacked with to still cost something:
@@ -152,7 +156,8 @@ This is proved of the amounts in each market's bill, to the millionth:
   discount and the reductions that are shown. It's never below the floor or above the cap, or more
   than it would be with no reductions.
 - The regional discount is that of the first rate that lists the country of sale, taken after the
-  cap and stopped at the floor. With no such rate, it's 0.
+  cap and stopped at the floor. `regional_offered` is the same without that stop. With no such rate,
+  both are 0.
 - A regional rate changes no bill in a market whose country of sale it doesn't list.
 - The reductions are made in the stated order, across all the licenses, and each sees what the
   earlier ones left. The bill shows exactly what each takes.
@@ -190,7 +195,8 @@ This is proved of which designs are accepted:
 The proofs start at a `Design` and stop at an `Assessment`, and they trust Stet's standard library.
 These are only tested:
 
-- Reading and writing JSON, the printed report, and the command's options and exit codes.
+- Reading and writing JSON, and the command's options and exit codes.
+- The printed report, including when it says that the floor stopped a regional rate.
 - Which mistake a refusal names, and its words.
 - Whether a design that's beyond those sizes is accepted or refused as too large. If it's accepted,
   all of the above still holds.

@@ -13,6 +13,7 @@ pub data Charge {
   pays_for: List<Need>,
   fees: Amount,  // before the floor and the cap
   floor: Amount,
+  regional_offered: Amount = 0,  // what the regional rate would take if it didn't stop at the floor
   regional_discount: Amount = 0,  // taken off after the cap, and before the cuts
   cuts: List<Cut> = [],
   due: Amount,
@@ -55,13 +56,15 @@ pub fn charges(design: Design, sale: Sale, covers: [Cover]) -> List<Charge> {
     if pays_for.is_empty() { continue }
     fees = total_fees(license, pays_for, design.components, sale)
     royalty = within_limits(fees, license)
-    regional_discount = discount_in(sale.sold_in, license, royalty)
+    regional_offered = offered_in(sale.sold_in, license, royalty)
+    regional_discount = min(regional_offered, royalty - license.floor)
     found.push(Charge {
       license: license.name,
       position,
       pays_for,
       fees,
       floor: license.floor,
+      regional_offered,
       regional_discount,
       due: royalty - regional_discount,
     })
@@ -153,13 +156,10 @@ fn within_limits(fees: Amount, license: License) -> Amount {
   max(license.floor, min(fees, license.cap else fees))
 }
 
-// What the first regional rate that lists a country takes off a royalty. It stops at the floor.
-fn discount_in(country: Country, license: License, royalty: Amount) -> Amount {
-  proved require royalty >= license.floor
-
-  claim royalty.units - result.units == rules.discounted_in(country, royalty.units, license)
-  claim royalty - result >= license.floor
+// What the first regional rate that lists a country would take off a royalty, but for the floor.
+fn offered_in(country: Country, license: License, royalty: Amount) -> Amount {
+  claim result.units == rules.rate_offered(country, royalty.units, license)
 
   rate = license.regional_rates.first_where(each => each.sold_in.has(country)) else return 0
-  min(percent_of(royalty, rate.percent_off), royalty - license.floor)
+  percent_of(royalty, rate.percent_off)
 }

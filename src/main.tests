@@ -38,11 +38,13 @@ test "the JSON has every part of the assessment" with scenarios {
         "charges": [
           {"license": "Steadyshift", "position": 0,
             "pays_for": [{"right": "gyro control", "component": "actuator", "country": "IN"}],
-            "fees": 0.120000, "floor": 0.000000, "regional_discount": 0.000000,
+            "fees": 0.120000, "floor": 0.000000,
+            "regional_offered": 0.000000, "regional_discount": 0.000000,
             "cuts": [], "due": 0.120000},
           {"license": "Periscope", "position": 2,
             "pays_for": [{"right": "folded optics", "component": "tele lens", "country": "IN"}],
-            "fees": 0.628200, "floor": 0.600000, "regional_discount": 0.000000,
+            "fees": 0.628200, "floor": 0.600000,
+            "regional_offered": 0.000000, "regional_discount": 0.000000,
             "cuts": [{"step": 2, "offered": 0.060000, "taken": 0.028200}], "due": 0.600000}],
         "supplied": [
           {"right": "phase autofocus", "component": "sensor", "country": "IN"},
@@ -119,6 +121,7 @@ test "the example's figures at half price in IN and CN" with scenarios {
     india = answer.at("markets").item(1)
     expect us.at("per_device").json() == "1.270000"
     expect india.at("per_device").json() == "0.660000"
+    expect india.at("charges").item(0).at("regional_offered").json() == "0.060000"
     expect india.at("charges").item(0).at("regional_discount").json() == "0.060000"
     expect answer.at("total").json() == "4520000.000000"
     expect answer.at("per_device").json() == "0.904000"

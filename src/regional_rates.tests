@@ -77,10 +77,23 @@ test "a rate stops at the floor, and the report says so" {
   ]
 }
 
+fn offered(design: Design) -> Amount { assess(design).markets[0].charges[0].regional_offered }
+
+test "a rate offers its share of the royalty, once that's within its floor and cap" {
+  var design = with_a_alone()
+  design.licenses[0].floor = each(0.20, 0.30, 0.40)
+  expect offered(design) == 0.20
+  design.licenses[0].floor = 0.50
+  expect offered(design) == 0.25
+  design.licenses[0] = License { ..design.licenses[0], floor: 0.30, cap: 0.30 }
+  expect offered(design) == 0.15
+}
+
 test "where no rate applies, the floor stops nothing" {
   var design = with_a_alone()
   design.licenses[0].floor = 0.40
   design.sales = [shipped("IN", "US")]
+  expect offered(design) == 0
   expect lines_for_a(design) == ["A: 0.40"]
 }
 

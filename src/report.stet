@@ -38,7 +38,12 @@ fn working(charge: Charge) -> Text {
   limited = charge.due + charge.cuts.sum(cut => cut.taken) + discount
   if limited > charge.fees { steps.push("raised to the floor of {figure(limited)}") }
   if limited < charge.fees { steps.push("capped at {figure(limited)}") }
-  if discount > 0 { steps.push("regional discount {figure(discount)}") }
+  if charge.regional_offered > discount {
+    steps.push("regional discount {figure(discount)}, stopped at the floor")
+  } else if discount > 0 {
+    steps.push("regional discount {figure(discount)}")
+  }
+
   for cut in charge.cuts {
     held = if cut.taken < cut.offered { " and stops at the floor" } else { "" }
     steps.push("reduction {cut.step} takes {figure(cut.taken)}{held}")

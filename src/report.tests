@@ -36,7 +36,7 @@ fn followed(steps: Str) -> Money {
   var amount: Money = 0
   for step in steps.split(';') {
     digits = step.words().first_where(word => word.has('.')) else panic("a step has a figure")
-    shown = json.decode<Money>(digits)
+    shown = json.decode<Money>(digits.trim_suffix(","))
     amount = if step.contains("discount") or step.contains("takes") {
       amount - shown
     } else {

@@ -67,7 +67,7 @@ test "a regional rate can be given, and its discount read" {
   var regional = camera(4)
   regional.licenses[1].regional_rates = [RegionalRate { sold_in: ["US"], percent_off: 25 }]
   charge = royalties.assess(regional).markets[0].charges[1]
-  expect (charge.regional_discount, charge.due) == (1, 3)
+  expect (charge.regional_offered, charge.regional_discount, charge.due) == (1, 1, 3)
 }
 
 test "each failure can be named" {

@@ -11,6 +11,8 @@ pub spec fn charges_the_fees(design: Design, sale: Sale, charges: [Charge]) -> B
       and before_cuts(charge) + charge.regional_discount.units
         == limited(charge.fees.units, license)
       and before_cuts(charge) == royalty_in(sale.sold_in, charge.fees.units, license)
+      and charge.regional_offered.units
+        == rate_offered(sale.sold_in, limited(charge.fees.units, license), license)
   }
 }
 
@@ -61,4 +63,9 @@ pub spec fn royalty_in(country: Country, fees: Int, license: License) -> Int {
 pub spec fn discounted_in(country: Country, full: Int, license: License) -> Int {
   rate = rates_listing(country, license).first() else return full
   max(full - share(full, rate.percent_off), license.floor.units)
+}
+
+pub spec fn rate_offered(country: Country, full: Int, license: License) -> Int {
+  rate = rates_listing(country, license).first() else return 0
+  share(full, rate.percent_off)
 }
