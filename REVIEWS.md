@@ -84,3 +84,9 @@ device, unless they're for the year.
     10,000. Without the pool, that last design took 1.4. Those are single runs. It isn't counted as
     a bug, since rights here are technologies such as "lens shift". It would be one if you mean to
     list a large pool patent by patent.
+
+## What the owner decided
+
+The ticket "Hold a lone license to its ceiling, and stop four silent surprises" changed the answers
+to points 1, 3, 4, 7 and 9, which are now as README.md says. A regional rate still stops at the
+floor. The other points stand as the program answers them.
