@@ -100,9 +100,9 @@ None.
   that was worth more, or a fee that had struck out a dearer one. Each feature is dropped on its
   own, so savings don't add up.
 - A design is refused if it has an unknown field, two components, features or licenses of one name,
-  a reference to a component or license that isn't there, a right listed twice in one license, one right
-  in two spellings (rule 19), a fee with no rights, EU, EP, WO or UK as a country, a floor above its
-  cap, a yearly minimum above its maximum, tiers whose `above` doesn't strictly rise, a license
-  stacked with itself, or no devices sold.
+  a reference to a component or license that isn't there, a right listed twice in one license, one
+  right in two spellings (rule 19), a fee with no rights, a country given as EU, EP, WO or UK, a
+  floor above its cap, a yearly minimum above its maximum, tiers whose `above` doesn't strictly
+  rise, a license stacked with itself, or no devices sold.
 - In the JSON output, a charge's `position` counts the design's licenses from 0, and a cut's `step`
   counts its reductions from 1.
