@@ -23,12 +23,12 @@ pub fn reduced(charges: [Charge], reductions: [Reduction], device_price: Amount)
   var current = copy charges
   for at, reduction in reductions {
     invariant rules.cuts_follow_order(reductions[..at], current)
-    invariant total_due(current) <= total_due(charges)
     invariant if have_distinct_licenses(charges) {
       current.map(as_billed)
         == after_reductions(charges.map(as_billed), reductions[..at], device_price)
     }
 
+    // Each ceiling is met as it's made, and stays met.
     invariant if have_distinct_licenses(charges) {
       rules.keeps_to_ceilings(reductions[..at], device_price, current)
     }

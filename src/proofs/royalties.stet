@@ -73,8 +73,9 @@ proof fn prices_alike(design: Design, resold: Design, before: [Market], after: [
 
   claim accounts.charge_alike(before, after)
 
-  // Two lines for one market differ only in their units, which no charge depends on.
+  // Each bill is compared with every bill for the same market.
   prove every bill in before { accounts.charge_alike([bill], after) } by {
+    // Two lines for one market differ only in their units, which no charge depends on.
     prove every other in after {
       if rules.is_same_market(bill.sale, other.sale) { bill.charges == other.charges }
     } by {
