@@ -1,7 +1,7 @@
 import ./design { Fee, Reduction, Sale, Yearly }
 import ./money { TooLarge }
 import ./royalties { assess }
-import ./samples { camera, flat_license, license_a, sold, tier, tiered_license, us_pool }
+import ./samples { camera, flat_license, license_a, sale, tier, tiered_license, us_pool }
 
 fn totals(design: Design) -> List<(Name, Units, Amount)> {
   assess(design).accounts.map(each => (each.license, each.devices, each.total))
@@ -9,13 +9,14 @@ fn totals(design: Design) -> List<(Name, Units, Amount)> {
 
 test "accounts are in the licenses' order, and count the markets where each is charged" {
   licenses = [flat_license("A", ["x"], 0.10), us_pool(), flat_license("B", ["y"], 1)]
-  expect totals(camera(licenses, [sold("US", 300), sold("IN", 100)]))
+  expect totals(camera(licenses, [sale("US", "US", 300), sale("IN", "IN", 100)]))
     == [("A", 100, 10), ("P", 300, 15), ("B", 400, 400)]
 }
 
 test "a charge of nothing opens an account, and a charge on no devices doesn't" {
   licenses = [flat_license("Free", ["x"], 0), us_pool(), flat_license("Unused", ["z"], 1)]
-  expect totals(camera(licenses, [sold("US", 0), sold("IN", 100)])) == [("Free", 100, 0)]
+  expect totals(camera(licenses, [sale("US", "US", 0), sale("IN", "IN", 100)]))
+    == [("Free", 100, 0)]
 }
 
 // The savings from dropping x and y.
@@ -23,7 +24,7 @@ fn savings(design: Design) -> List<Money> { assess(design).savings.map(saving =>
 
 test "a minimum and a fixed fee are only owed if a device is charged for" {
   license = license_a(0.10, Yearly { minimum: 250_000, fixed_fee: 50_000 })
-  design = camera([license, us_pool()], [sold("US", 3_000_000), sold("IN", 1_000_000)])
+  design = camera([license, us_pool()], [sale("US", "US", 3_000_000), sale("IN", "IN", 1_000_000)])
   expect totals(design) == [("A", 1_000_000, 300_000), ("P", 3_000_000, 150_000)]
   expect assess(design).accounts.map(each => each.adjustment) == [150_000, 0]
   expect assess(design).total == 450_000
@@ -42,20 +43,20 @@ test "a minimum and a fixed fee are only owed if a device is charged for" {
 
 test "a license that's charged at nothing owes its minimum and its fixed fee" {
   license = License { ..license_a(1, Yearly { minimum: 7, fixed_fee: 2 }), cap: 0 }
-  expect totals(camera([license], [sold("US", 1)])) == [("A", 1, 9)]
+  expect totals(camera([license], [sale("US", "US", 1)])) == [("A", 1, 9)]
 }
 
 test "a saving settles the year again" {
   var license = license_a(0.30, Yearly { minimum: 150_000, maximum: 250_000 })
   license.fees.push(Fee { rights: ["y"], price: :per_device(0.10) })
-  design = camera([license], [sold("US", 1_000_000)])
+  design = camera([license], [sale("US", "US", 1_000_000)])
   expect assess(design).total == 250_000
   expect savings(design) == [100_000, 0]
 }
 
 test "a maximum outranks the floor, and a reduction doesn't see it" {
   held = License { ..license_a(0.40, Yearly { maximum: 100_000, fixed_fee: 20_000 }), floor: 0.30 }
-  var design = camera([held, flat_license("B", ["y"], 0.50)], [sold("US", 1_000_000)])
+  var design = camera([held, flat_license("B", ["y"], 0.50)], [sale("US", "US", 1_000_000)])
   design.reductions = [Reduction { license: "B", relief: :offset_percent(50) }]
   expect assess(design).markets[0].per_device == 0.70
   expect totals(design) == [("A", 1_000_000, 120_000), ("B", 1_000_000, 300_000)]
@@ -65,11 +66,11 @@ test "a maximum outranks the floor, and a reduction doesn't see it" {
 
 test "a tier holds the devices beyond its start, up to and including the next one's" {
   (units, total) = each((100_000, Money(0)), (100_001, Money(0.20)), (8_000_000, Money(1_280_000)))
-  expect assess(camera([tiered_license()], [sold("US", units)])).total == total
+  expect assess(camera([tiered_license()], [sale("US", "US", units)])).total == total
 }
 
 test "the maximum comes after the discount, and neither changes a market's bill" {
-  assessment = assess(camera([tiered_license()], [sold("US", 200_000_000)]))
+  assessment = assess(camera([tiered_license()], [sale("US", "US", 200_000_000)]))
   expect assessment.accounts[0].adjustment == -10_730_000
   expect assessment.per_device == 0.04875
   expect assessment.markets[0].per_device == 0.20
@@ -83,7 +84,7 @@ fn half_off_above(above: Units, sales: [Sale]) -> Account {
 }
 
 test "a tier has the same mix of markets however they're listed, and stops at the floor in each" {
-  us = Sale { ..sold("US", 1_000_000, 800), made_in: "CN" }
+  us = sale("CN", "US", 1_000_000, price: 800)
   expected = Account {
     license: "A",
     devices: 3_000_000,
@@ -94,30 +95,31 @@ test "a tier has the same mix of markets however they're listed, and stops at th
     total: 1_200_000,
   }
 
-  expect half_off_above(1_000_000, [us, sold("IN", 2_000_000)]) == expected
-  expect half_off_above(1_000_000, [sold("IN", 1_999_999), us, sold("IN", 1)]) == expected
+  expect half_off_above(1_000_000, [us, sale("IN", "IN", 2_000_000)]) == expected
+  expect half_off_above(1_000_000, [sale("IN", "IN", 1_999_999), us, sale("IN", "IN", 1)])
+    == expected
 }
 
 test "a tier's discount is rounded down" {
-  found = half_off_above(2, [Sale { ..sold("US", 1, 800), made_in: "CN" }, sold("IN", 2, 350)])
+  found = half_off_above(2, [sale("CN", "US", 1, price: 800), sale("IN", "IN", 2, price: 350)])
   expect (found.running, found.discount, found.total) == (1.50, 0.166666, 1.333334)
 }
 
 test "a tier's percentage is rounded on each device, with a half going up" {
   license = license_a(0.000003, Yearly { tiers: [tier(0, 50)] })
-  expect assess(camera([license], [sold("US", 1_000_000)])).accounts[0].discount == 2
+  expect assess(camera([license], [sale("US", "US", 1_000_000)])).accounts[0].discount == 2
 }
 
 test "a tier counts just the devices that its own license is charged for" {
   license = license_a(1, Yearly { tiers: [tier(60, 100)] })
-  expect totals(camera([license, us_pool()], [sold("US", 300), sold("IN", 100)]))[0]
+  expect totals(camera([license, us_pool()], [sale("US", "US", 300), sale("IN", "IN", 100)]))[0]
     == ("A", 100, 60)
 }
 
 const largest: Amount = 9_223_372_036_854.775807
 
 test "an account's amounts have to fit, and so does the sum of the accounts" {
-  one = [sold("US", 1)]
+  one = [sale("US", "US", 1)]
   raised = license_a(1, Yearly { minimum: largest })
   expect assess(camera([raised], one)).total == largest
   expect assess(camera([raised, flat_license("B", ["y"], 0.000001)], one)) fails TooLarge {}
@@ -127,16 +129,16 @@ test "an account's amounts have to fit, and so does the sum of the accounts" {
 
   held = license_a(largest, Yearly { maximum: 0 })
   expect assess(camera([held], one)).accounts[0].adjustment == -largest
-  expect assess(camera([held], [sold("US", 1), sold("IN", 1)])) fails TooLarge {}
+  expect assess(camera([held], [sale("US", "US", 1), sale("IN", "IN", 1)])) fails TooLarge {}
 }
 
 test "the sum of the markets' bills needn't fit" {
   held = license_a(largest, Yearly { maximum: 1 })
-  expect assess(camera([held, us_pool()], [sold("US", 1), sold("IN", 1)])).total == 1.05
+  expect assess(camera([held, us_pool()], [sale("US", "US", 1), sale("IN", "IN", 1)])).total == 1.05
 }
 
 test "the product that's divided to give a discount needn't fit" {
   license = license_a(0.000001, Yearly { tiers: [tier(1, 100), tier(Int.max_value(), 0)] })
-  found = assess(camera([license], [sold("US", Int.max_value())])).accounts[0]
+  found = assess(camera([license], [sale("US", "US", Int.max_value())])).accounts[0]
   expect (found.running, found.total) == (largest, 0.000001)
 }

@@ -2,12 +2,12 @@
 import ./design { Design, Reduction, RegionalRate, Relief }
 import ./money { Amount }
 import ./royalties { assess }
-import ./samples { camera, flat_license, lines_for_a, sold }
+import ./samples { camera, flat_license, lines_for_a, sale }
 
 // A charges 1.00 for x, and B charges 0.01 for y. The device costs 600.
 fn with_a_and_b(relief: Relief) -> Design {
   licenses = [flat_license("A", ["x"], 1), flat_license("B", ["y"], 0.01)]
-  design = camera(licenses, [sold("IN", 1_000_000, 600)])
+  design = camera(licenses, [sale("IN", "IN", 1_000_000, price: 600)])
   Design { ..design, reductions: [Reduction { license: "A", relief }] }
 }
 

@@ -61,7 +61,7 @@ test "the floor and the cap apply to the sum of a license's fees" {
   var license = License { ..steady(:percent_of_device(1)), floor: 2, cap: 5 }
   license.fees.push(Fee { rights: ["af"], price: :per_device(0.5) })
   design = phone([license])
-  expect dues(design, Sale { ..sale("VN", "US"), device_price: 100 }) == [("Steady", 2)]
-  expect dues(design, Sale { ..sale("VN", "US"), device_price: 400 }) == [("Steady", 4.5)]
-  expect dues(design, Sale { ..sale("VN", "US"), device_price: 480 }) == [("Steady", 5)]
+  expect dues(design, sale("VN", "US", price: 100)) == [("Steady", 2)]
+  expect dues(design, sale("VN", "US", price: 400)) == [("Steady", 4.5)]
+  expect dues(design, sale("VN", "US", price: 480)) == [("Steady", 5)]
 }

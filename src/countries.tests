@@ -1,13 +1,14 @@
 // Which codes are accepted as countries.
 import ./design { Country, Design, RegionalRate, SupplierCover }
 import ./royalties { assess }
-import ./samples { camera, flat_license, sold, verdict }
+import ./samples { camera, flat_license, sale, verdict }
 
 // A charges 0.40, with half off in some countries. We make and sell in DE and GB.
 fn half_off_in(countries: [Country]) -> Design {
   var a = flat_license("A", ["x"], 0.40)
   a.regional_rates = [RegionalRate { sold_in: countries, percent_off: 50 }]
-  camera([a], [sold("DE", 1_000_000, 600), sold("GB", 1_000_000, 600)]).without("y")
+  camera([a], [sale("DE", "DE", 1_000_000, price: 600), sale("GB", "GB", 1_000_000, price: 600)])
+    .without("y")
 }
 
 fn refusal(place: Str, code: Country) -> Text {

@@ -3,20 +3,16 @@ import ./design { Country, Design, License, Reduction, RegionalRate, Sale }
 import ./money { Amount, Percent }
 import ./report
 import ./royalties { Need, assess }
-import ./samples { camera, flat_license, lines_for_a, sold, tier }
+import ./samples { camera, flat_license, lines_for_a, sale, tier }
 
 fn rate(sold_in: [Country], percent_off: Percent) -> RegionalRate {
   RegionalRate { sold_in, percent_off }
 }
 
-fn shipped(made_in: Country, sold_in: Country) -> Sale {
-  Sale { ..sold(sold_in, 1_000_000), made_in }
-}
-
 // A charges 0.40 for x, or half that in IN and CN. B charges 0.50 for y.
 fn with_a_and_b() -> Design {
   a = License { ..flat_license("A", ["x"], 0.40), regional_rates: [rate(["IN", "CN"], 50)] }
-  camera([a, flat_license("B", ["y"], 0.50)], [shipped("IN", "IN")])
+  camera([a, flat_license("B", ["y"], 0.50)], [sale("IN", "IN", 1_000_000)])
 }
 
 fn with_a_alone() -> Design {
@@ -32,7 +28,11 @@ fn amounts(design: Design) -> List<(Amount, Amount)> {
 
 test "a rate goes by the country of sale, and the year has one account" {
   var design = with_a_alone()
-  design.sales = [shipped("IN", "US"), sold("IN", 2_000_000), shipped("US", "CN")]
+  design.sales = [
+    sale("IN", "US", 1_000_000),
+    sale("IN", "IN", 2_000_000),
+    sale("US", "CN", 1_000_000),
+  ]
   expect assess(design).markets.map(market => market.per_device) == [0.40, 0.20, 0.20]
   expect amounts(design) == [(0, 0.40), (0.20, 0.20), (0.20, 0.20)]
   halved = "A: 0.20 (fees 0.40; regional discount 0.20)"
@@ -92,14 +92,14 @@ test "a rate offers its share of the royalty, once that's within its floor and c
 test "where no rate applies, the floor stops nothing" {
   var design = with_a_alone()
   design.licenses[0].floor = 0.40
-  design.sales = [shipped("IN", "US")]
+  design.sales = [sale("IN", "US", 1_000_000)]
   expect offered(design) == 0
   expect lines_for_a(design) == ["A: 0.40"]
 }
 
 test "only the first rate for a country counts, and what it takes off is rounded" {
   var design = with_a_alone()
-  design.sales = [shipped("IN", "IN"), shipped("IN", "CN")]
+  design.sales = [sale("IN", "IN", 1_000_000), sale("IN", "CN", 1_000_000)]
   design.licenses[0].fees[0].price = :per_device(0.333333)
   design.licenses[0].regional_rates = [rate(["IN"], 10), rate(["IN", "CN"], 50)]
   expect amounts(design) == [(0.033333, 0.30), (0.166667, 0.166666)]
@@ -142,7 +142,7 @@ test "a license that's free in a region earns no other a reduction there" {
 
 test "a rate doesn't add its countries to the territory" {
   var design = with_a_alone()
-  design.sales = [shipped("US", "IN"), shipped("IN", "IN")]
+  design.sales = [sale("US", "IN", 1_000_000), sale("IN", "IN", 1_000_000)]
   design.licenses[0].territory = :countries(["US"])
   markets = assess(design).markets
   expect markets.map(market => (market.charges.size, market.per_device)) == [(1, 0.20), (0, 0)]

@@ -2,7 +2,7 @@ import json
 import random
 import ./design { Component, Country, License, Name, Reduction, Use, Yearly }
 import ./random_designs { regional_design_from }
-import ./samples { camera, flat_license, license_a, phone, sold, tiered_license, us_pool }
+import ./samples { camera, flat_license, license_a, phone, sale, tiered_license, us_pool }
 
 expect figure(0) == "0.00"
 expect figure(1200.5) == "1,200.50"
@@ -59,7 +59,7 @@ test "a charge's printed working comes to what's due" (seed: u64) {
 
 test "an account shows just the steps that change its amount" {
   license = license_a(0.10, Yearly { minimum: 250_000, fixed_fee: 50_000 })
-  design = camera([license, us_pool()], [sold("US", 3_000_000), sold("IN", 1_000_000)])
+  design = camera([license, us_pool()], [sale("US", "US", 3_000_000), sale("IN", "IN", 1_000_000)])
   section = "\n\nFor the year, by license\n"
     + "  A: 300,000.00 on 1,000,000 devices (running 100,000.00; "
     + "raised to the minimum of 250,000.00; fixed fee 50,000.00)\n"
@@ -68,7 +68,7 @@ test "an account shows just the steps that change its amount" {
 }
 
 fn line_for(license: License, units: Size) -> Text {
-  account_line(royalties.assess(camera([license], [sold("US", units)])).accounts[0])
+  account_line(royalties.assess(camera([license], [sale("US", "US", units)])).accounts[0])
 }
 
 test "a volume discount is shown before the maximum" {

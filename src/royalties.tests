@@ -8,7 +8,7 @@ test "the cost per device is weighted by each market's sales" {
     License { ..flat_license("Steady", ["ois"], 1), territory: :countries(["US"]) },
     flat_license("Sharp", ["af"], 0.5),
   ])
-  design.sales = [sale("VN", "US"), Sale { ..sale("VN", "IN"), units: 200 }]
+  design.sales = [sale("VN", "US"), sale("VN", "IN", 200)]
 
   assessment = assess(design)
   expect assessment.markets.map(each => (each.per_device, each.total)) == [(1.5, 150), (0.5, 100)]
@@ -56,7 +56,7 @@ test "totals that are too large are refused" {
   expect assess(design).total == 5_000_000_000_000
   expect assess(Design { ..design, sales: design.sales + design.sales }) fails TooLarge {}
 
-  most = Sale { ..sale("VN", "US"), units: Int.max_value() }
+  most = sale("VN", "US", Int.max_value())
   expect assess(Design { ..phone([]), sales: [most, most] }) fails TooLarge {}
 }
 
@@ -117,7 +117,7 @@ test "a design can be assessed without a feature whose component a license names
 const largest: Amount = 9_223_372_036_854.775807
 
 fn one_phone(licenses: [License]) -> Design {
-  Design { ..phone(licenses), sales: [Sale { ..sale("VN", "US"), units: 1 }] }
+  Design { ..phone(licenses), sales: [sale("VN", "US", 1)] }
 }
 
 test "the largest total is accepted, and a millionth more is refused" {

@@ -4,8 +4,8 @@ import ./money { Amount, Percent, Units }
 import ./report
 import ./royalties { assess }
 
-pub fn sale(made_in: Country, sold_in: Country) -> Sale {
-  Sale { made_in, sold_in, units: 100, device_price: 400 }
+pub fn sale(made_in: Country, sold_in: Country, units: Units = 100, price: Amount = 400) -> Sale {
+  Sale { made_in, sold_in, units, device_price: price }
 }
 
 // A worldwide license with one fixed fee.
@@ -32,11 +32,6 @@ pub fn phone(licenses: [License]) -> Design {
     sales: [sale("VN", "US")],
     licenses,
   }
-}
-
-// Devices that are made where they're sold.
-pub fn sold(country: Country, units: Units, device_price: Amount = 400) -> Sale {
-  Sale { made_in: country, sold_in: country, units, device_price }
 }
 
 // One component, and the features x and y, which each use the right of their own name on it.

@@ -1,11 +1,12 @@
 // Which spellings of a right are refused side by side, and which are different rights.
 import ./design { Component, Design, Feature, Fee, Name, SupplierCover, Use }
 import ./royalties { assess }
-import ./samples { camera, flat_license, sold, verdict }
+import ./samples { camera, flat_license, sale, verdict }
 
 // The one feature uses "lens shift", and A charges 0.40 for it.
 fn with_lens_shift() -> Design {
-  var design = camera([flat_license("A", ["lens shift"], 0.40)], [sold("IN", 1_000_000, 600)])
+  var design =
+    camera([flat_license("A", ["lens shift"], 0.40)], [sale("IN", "IN", 1_000_000, price: 600)])
   design.features[0].uses[0].right = "lens shift"
   design.without("y")
 }
