@@ -1,7 +1,10 @@
 import ./design { Fee, Reduction, Sale, Yearly }
 import ./money { TooLarge }
 import ./royalties { assess }
-import ./samples { camera, flat_license, license_a, sale, tier, tiered_license, us_pool }
+import ./samples {
+  camera, flat_license, largest_amount, license_a, sale, tier, tiered_license, us_pool,
+  yearly_savings,
+}
 
 fn totals(design: Design) -> List<(Name, Units, Amount)> {
   assess(design).accounts.map(each => (each.license, each.devices, each.total))
@@ -19,16 +22,13 @@ test "a charge of nothing opens an account, and a charge on no devices doesn't" 
     == [("Free", 100, 0)]
 }
 
-// The savings from dropping x and y.
-fn savings(design: Design) -> List<Money> { assess(design).savings.map(saving => saving.total) }
-
 test "a minimum and a fixed fee are only owed if a device is charged for" {
   license = license_a(0.10, Yearly { minimum: 250_000, fixed_fee: 50_000 })
   design = camera([license, us_pool()], [sale("US", "US", 3_000_000), sale("IN", "IN", 1_000_000)])
   expect totals(design) == [("A", 1_000_000, 300_000), ("P", 3_000_000, 150_000)]
   expect assess(design).accounts.map(each => each.adjustment) == [150_000, 0]
   expect assess(design).total == 450_000
-  expect savings(design) == [450_000, 0]
+  expect yearly_savings(design) == [450_000, 0]
 
   var unsold = copy design
   unsold.sales[1].units = 0
@@ -51,7 +51,7 @@ test "a saving settles the year again" {
   license.fees.push(Fee { rights: ["y"], price: :per_device(0.10) })
   design = camera([license], [sale("US", "US", 1_000_000)])
   expect assess(design).total == 250_000
-  expect savings(design) == [100_000, 0]
+  expect yearly_savings(design) == [100_000, 0]
 }
 
 test "a maximum outranks the floor, and a reduction doesn't see it" {
@@ -61,7 +61,7 @@ test "a maximum outranks the floor, and a reduction doesn't see it" {
   expect assess(design).markets[0].per_device == 0.70
   expect totals(design) == [("A", 1_000_000, 120_000), ("B", 1_000_000, 300_000)]
   expect assess(design).per_device == 0.42
-  expect savings(design) == [-80_000, 300_000]
+  expect yearly_savings(design) == [-80_000, 300_000]
 }
 
 test "a tier holds the devices beyond its start, up to and including the next one's" {
@@ -116,29 +116,27 @@ test "a tier counts just the devices that its own license is charged for" {
     == ("A", 100, 60)
 }
 
-const largest: Amount = 9_223_372_036_854.775807
-
 test "an account's amounts have to fit, and so does the sum of the accounts" {
   one = [sale("US", "US", 1)]
-  raised = license_a(1, Yearly { minimum: largest })
-  expect assess(camera([raised], one)).total == largest
+  raised = license_a(1, Yearly { minimum: largest_amount })
+  expect assess(camera([raised], one)).total == largest_amount
   expect assess(camera([raised, flat_license("B", ["y"], 0.000001)], one)) fails TooLarge {}
 
-  with_fee = license_a(1, Yearly { minimum: largest, fixed_fee: 0.000001 })
+  with_fee = license_a(1, Yearly { minimum: largest_amount, fixed_fee: 0.000001 })
   expect assess(camera([with_fee], one)) fails TooLarge {}
 
-  held = license_a(largest, Yearly { maximum: 0 })
-  expect assess(camera([held], one)).accounts[0].adjustment == -largest
+  held = license_a(largest_amount, Yearly { maximum: 0 })
+  expect assess(camera([held], one)).accounts[0].adjustment == -largest_amount
   expect assess(camera([held], [sale("US", "US", 1), sale("IN", "IN", 1)])) fails TooLarge {}
 }
 
 test "the sum of the markets' bills needn't fit" {
-  held = license_a(largest, Yearly { maximum: 1 })
+  held = license_a(largest_amount, Yearly { maximum: 1 })
   expect assess(camera([held, us_pool()], [sale("US", "US", 1), sale("IN", "IN", 1)])).total == 1.05
 }
 
 test "the product that's divided to give a discount needn't fit" {
   license = license_a(0.000001, Yearly { tiers: [tier(1, 100), tier(Int.max_value(), 0)] })
   found = assess(camera([license], [sale("US", "US", Int.max_value())])).accounts[0]
-  expect (found.running, found.total) == (largest, 0.000001)
+  expect (found.running, found.total) == (largest_amount, 0.000001)
 }

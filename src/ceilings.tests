@@ -1,50 +1,45 @@
 // Worked examples of ceilings, from a design to its bills, savings and report.
 import ./design { Design, Reduction, RegionalRate, Relief }
-import ./money { Amount }
 import ./royalties { assess }
-import ./samples { camera, flat_license, lines_for_a, sale }
+import ./samples { camera, dues, flat_license, lines_for_a, sale, yearly_savings }
 
-// A charges 1.00 for x, and B charges 0.01 for y. The device costs 600.
-fn with_a_and_b(relief: Relief) -> Design {
+// A charges 1.00 for x, less the relief, and B charges 0.01 for y. The device costs 600.
+fn relieved_beside_b(relief: Relief) -> Design {
   licenses = [flat_license("A", ["x"], 1), flat_license("B", ["y"], 0.01)]
   design = camera(licenses, [sale("IN", "IN", 1_000_000, price: 600)])
   Design { ..design, reductions: [Reduction { license: "A", relief }] }
 }
 
-fn with_a_alone(relief: Relief) -> Design {
-  both = with_a_and_b(relief)
+fn relieved_alone(relief: Relief) -> Design {
+  both = relieved_beside_b(relief)
   Design { ..both.without("y"), licenses: [both.licenses[0]] }
 }
 
 // Both come to 0.60.
 fn each_ceiling() -> Relief { each(Relief.ceiling(0.60), Relief.ceiling_percent(0.1)) }
 
-fn dues(design: Design) -> List<Amount> {
-  assess(design).markets[0].charges.map(charge => charge.due)
-}
-
 test "a lone license is held to its ceiling" {
-  design = with_a_alone(each_ceiling())
+  design = relieved_alone(each_ceiling())
   expect lines_for_a(design) == ["A: 0.60 (fees 1.00; reduction 1 takes 0.40)"]
   expect assess(design).total == 600_000
 }
 
 test "dropping the other license's feature doesn't lose a ceiling" {
-  design = with_a_and_b(each_ceiling())
-  expect dues(design) == [0.59, 0.01]
+  design = relieved_beside_b(each_ceiling())
+  expect dues(design) == [("A", 0.59), ("B", 0.01)]
   expect assess(design).total == 600_000
-  expect assess(design).savings.map(saving => saving.total) == [590_000, 0]
+  expect yearly_savings(design) == [590_000, 0]
 }
 
 test "a lone license's ceiling stops at the floor" {
-  var design = with_a_alone(each_ceiling())
+  var design = relieved_alone(each_ceiling())
   design.licenses[0].floor = 0.70
   expect lines_for_a(design)
     == ["A: 0.70 (fees 1.00; reduction 1 takes 0.30 and stops at the floor)"]
 }
 
 test "a lone license's ceiling comes after its regional rate" {
-  var design = with_a_alone(each_ceiling())
+  var design = relieved_alone(each_ceiling())
   design.licenses[0].regional_rates = [RegionalRate { sold_in: ["IN"], percent_off: 20 }]
   expect lines_for_a(design)
     == ["A: 0.60 (fees 1.00; regional discount 0.20; reduction 1 takes 0.20)"]
@@ -52,28 +47,28 @@ test "a lone license's ceiling comes after its regional rate" {
 
 test "a lone license gets nothing from a ceiling that it meets, or from another relief" {
   relief = each(Relief.ceiling(1), Relief.percent_off(50), Relief.offset_percent(50))
-  expect lines_for_a(with_a_alone(relief)) == ["A: 1.00"]
+  expect lines_for_a(relieved_alone(relief)) == ["A: 1.00"]
 }
 
 test "a ceiling applies beside a license that costs nothing" {
-  var design = with_a_and_b(each_ceiling())
+  var design = relieved_beside_b(each_ceiling())
   design.licenses[1].regional_rates = [RegionalRate { sold_in: ["IN"], percent_off: 100 }]
-  expect dues(design) == [0.60, 0]
+  expect dues(design) == [("A", 0.60), ("B", 0)]
   expect assess(design).total == 600_000
 }
 
 test "a ceiling that's stacked with no license is for its own alone" {
-  var design = with_a_and_b(each_ceiling())
+  var design = relieved_beside_b(each_ceiling())
   design.reductions[0].stacked_with = []
-  expect dues(design) == [0.60, 0.01]
+  expect dues(design) == [("A", 0.60), ("B", 0.01)]
   expect assess(design).total == 610_000
 }
 
 test "a ceiling keeps its place in the order, even with nothing stacked" {
-  var design = with_a_and_b(each_ceiling())
+  var design = relieved_beside_b(each_ceiling())
   design.reductions[0].stacked_with = []
   design.reductions.push(Reduction { license: "A", relief: :percent_off(50) })
-  expect dues(design) == [0.30, 0.01]
+  expect dues(design) == [("A", 0.30), ("B", 0.01)]
   design.reductions.reverse()
-  expect dues(design) == [0.50, 0.01]
+  expect dues(design) == [("A", 0.50), ("B", 0.01)]
 }

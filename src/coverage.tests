@@ -3,7 +3,7 @@ import ./samples { flat_license, phone, sale }
 
 fn ois(component: Name, country: Country) -> Need { Need { right: "ois", component, country } }
 
-fn steady(territory: Territory) -> License {
+fn steady_in(territory: Territory) -> License {
   License { ..flat_license("Steady", ["ois"], 1), territory }
 }
 
@@ -30,20 +30,20 @@ test "a supplier covers only its own component, rights and territory" {
 }
 
 test "a pool goes first wherever it's listed, but only in its territory" {
-  pool = License { ..steady(:countries(["US"])), name: "Pool", is_pool: true }
-  design = phone([steady(:worldwide), pool])
+  pool = License { ..steady_in(:countries(["US"])), name: "Pool", is_pool: true }
+  design = phone([steady_in(:worldwide), pool])
   expect first_choice(design, ois("wide", "US")) == :license(1)
   expect first_choice(design, ois("wide", "VN")) == :license(0)
 }
 
 test "of two licenses of one kind, the earlier is chosen" (is_pool: Bool) {
-  license = License { ..steady(:worldwide), is_pool }
+  license = License { ..steady_in(:worldwide), is_pool }
   design = phone([license, License { ..license, name: "Later" }])
   expect first_choice(design, ois("wide", "US")) == :license(0)
 }
 
 test "what no license reaches has no provider" {
-  design = phone([License { ..steady(:countries(["US", "DE"])), components: ["tele"] }])
+  design = phone([License { ..steady_in(:countries(["US", "DE"])), components: ["tele"] }])
   expect covers(design, sale("VN", "US")).filter(cover => cover.provider is not :nobody)
     == [Cover { need: ois("tele", "US"), provider: :license(0) }]
 }

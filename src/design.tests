@@ -8,7 +8,7 @@ const source = `
   }
   `
 
-fn refusal(part: Str, replacement: Str) -> Text {
+fn verdict_replacing(part: Str, replacement: Str) -> Text {
   _ = Design.from_json(source.replace(part, replacement)) catch e { return e.public_message() }
   "accepted"
 }
@@ -77,7 +77,7 @@ test "a yearly term that's unknown or makes no sense is refused, with its place"
   ]
 
   for (terms, place) in cases {
-    expect refusal(`"cap"`, `"yearly": ` + terms + `, "cap"`)
+    expect verdict_replacing(`"cap"`, `"yearly": ` + terms + `, "cap"`)
       .starts_with("\"licenses[0].yearly.{place}\": ")
   }
 }
@@ -94,24 +94,25 @@ test "a regional rate that's incomplete or makes no sense is refused, with its p
   ]
 
   for (rate, place) in cases {
-    expect refusal(`"cap"`, `"regional_rates": [` + rate + `], "cap"`)
+    expect verdict_replacing(`"cap"`, `"regional_rates": [` + rate + `], "cap"`)
       .starts_with("\"licenses[0].regional_rates[0].{place}\": ")
   }
 }
 
 test "a term that's given twice is refused" {
-  expect refusal(`"cap"`, `"cap": 9, "cap"`).starts_with(`"licenses[0].cap": `)
+  expect verdict_replacing(`"cap"`, `"cap": 9, "cap"`).starts_with(`"licenses[0].cap": `)
 }
 
 test "a value that makes no sense is refused, with its place" {
-  expect refusal("2.5", "-2.5") == `"components[0].price": must be at least 0`
-  expect refusal("0.25", "100.01")
+  expect verdict_replacing("2.5", "-2.5") == `"components[0].price": must be at least 0`
+  expect verdict_replacing("0.25", "100.01")
     == `"licenses[0].fees[0].price.percent_of_device": must be 0 to 100`
-  expect refusal("0.000125", "0.0001251").starts_with(`"licenses[0].cap": `)
-  expect refusal("10", "-10") == `"sales[0].units": must be at least 0`
-  expect refusal("VN", "vn") == `"sales[0].made_in": must be a country code of two capital letters`
-  expect refusal("Prism", " ") == `"licenses[0].name": can't be blank`
-  expect refusal("cap", "capp").starts_with(`"licenses[0].capp": `)
+  expect verdict_replacing("0.000125", "0.0001251").starts_with(`"licenses[0].cap": `)
+  expect verdict_replacing("10", "-10") == `"sales[0].units": must be at least 0`
+  expect verdict_replacing("VN", "vn")
+    == `"sales[0].made_in": must be a country code of two capital letters`
+  expect verdict_replacing("Prism", " ") == `"licenses[0].name": can't be blank`
+  expect verdict_replacing("cap", "capp").starts_with(`"licenses[0].capp": `)
 }
 
 test "a territory is the world or some countries" {

@@ -2,12 +2,13 @@
 import ./design { Component, Design, Feature, Fee, License, Name, Reduction, Sale, Use }
 import ./money { Amount, Money, Percent }
 import ./royalties
-import ./samples { flat_license }
+import ./samples { dues, flat_license, savings_per_device }
 
 const shift = Use { right: "lens shift", component: "actuator" }
 const prism_shift = Use { right: "lens shift", component: "prism" }
 
-fn camera(uses: [Use], licenses: [License]) -> Design {
+// One feature, stabilization, in a device that's made in CN and sold in US.
+fn stabilized(uses: [Use], licenses: [License]) -> Design {
   Design {
     components: [
       Component { name: "actuator", price: 3.20 },
@@ -20,7 +21,7 @@ fn camera(uses: [Use], licenses: [License]) -> Design {
 }
 
 fn with_second_lens(licenses: [License]) -> Design {
-  var design = camera([shift], licenses)
+  var design = stabilized([shift], licenses)
   fusion = Use { right: "image fusion", component: "prism" }
   design.features.push(Feature { name: "second lens", uses: [fusion] })
   design
@@ -41,14 +42,6 @@ fn home() -> License {
 
 fn global() -> License { flat_license("Global", ["lens shift"], 0.25) }
 
-fn dues(design: Design) -> List<(Text, Amount)> {
-  royalties.assess(design).markets[0].charges.map(charge => (charge.license, charge.due))
-}
-
-fn savings(design: Design) -> List<Money> {
-  royalties.assess(design).savings.map(saving => saving.per_device)
-}
-
 // The licenses that a right is listed under, each with a country.
 fn listing(design: Design, right: Name) -> List<Text> {
   royalties.assess(design).markets[0].charges.flat_map(charge => {
@@ -58,13 +51,14 @@ fn listing(design: Design, right: Name) -> List<Text> {
 }
 
 test "a fee that's owed for one country covers the other, in either order" {
-  design = camera([shift], if each(true, false) { [home(), global()] } else { [global(), home()] })
+  design =
+    stabilized([shift], if each(true, false) { [home(), global()] } else { [global(), home()] })
   expect dues(design) == [("Global", 0.25)]
   expect listing(design, "lens shift") == ["Global in CN", "Global in US"]
 }
 
 test "a pool whose fee is struck out has no floor, and earns nobody a reduction" {
-  var design = camera([shift], [License { ..pool(home()), floor: 0.15 }, global()])
+  var design = stabilized([shift], [License { ..pool(home()), floor: 0.15 }, global()])
   design.reductions = [
     Reduction { license: "Global", stacked_with: ["Home"], relief: :percent_off(20) },
   ]
@@ -80,7 +74,7 @@ test "a fee that's owed for one right covers its others, and the savings follow"
   ])
 
   expect dues(design) == [("B", 0.25)]
-  expect savings(design) == [0, 0.15]
+  expect savings_per_device(design) == [0, 0.15]
 }
 
 test "a fee that isn't due covers nothing, though its license is paid" {
@@ -92,7 +86,7 @@ test "a fee that isn't due covers nothing, though its license is paid" {
 
 test "a fee that's struck out covers nothing" {
   uses = [shift, Use { ..shift, right: "gyro control" }, Use { ..shift, right: "image fusion" }]
-  design = camera(uses, [
+  design = stabilized(uses, [
     flat_license("A", ["lens shift"], 0.10),
     flat_license("B", ["lens shift", "gyro control"], 0.20),
     flat_license("C", ["gyro control", "image fusion"], 0.30),
@@ -104,7 +98,7 @@ test "a fee that's struck out covers nothing" {
 }
 
 test "a share of components covers only those that it's paid on" {
-  design = camera(
+  design = stabilized(
     [shift, prism_shift],
     [on_prism(flat_license("A", ["lens shift"], 0.10)), by_components("B", ["lens shift"], 5)],
   )
@@ -113,7 +107,7 @@ test "a share of components covers only those that it's paid on" {
 }
 
 test "a share of components is struck out one component at a time" {
-  design = camera(
+  design = stabilized(
     [shift, prism_shift, Use { right: "gyro control", component: "prism" }],
     [
       by_components("A", ["lens shift"], 5),
@@ -127,7 +121,7 @@ test "a share of components is struck out one component at a time" {
 
 test "two fees together strike out a third" {
   uses = ["a", "b", "c", "d"].map(right => Use { ..shift, right })
-  design = camera(uses, [
+  design = stabilized(uses, [
     flat_license("A", ["a", "b"], 1),
     flat_license("B", ["a", "c"], 2),
     flat_license("C", ["b", "d"], 3),
@@ -138,15 +132,15 @@ test "two fees together strike out a third" {
 
 test "a pool's right may move to an ordinary license, but never makes its fee due" {
   licenses = [global(), pool(flat_license("Pool", ["lens shift"], 9))]
-  expect dues(camera([shift], licenses)) == [("Pool", 9)]
+  expect dues(stabilized([shift], licenses)) == [("Pool", 9)]
 
-  design = camera([shift], [global(), pool(home())])
+  design = stabilized([shift], [global(), pool(home())])
   expect listing(design, "lens shift") == ["Global in CN", "Global in US"]
 }
 
 test "a right whose fee is struck out goes to the highest rank that's left" {
   uses = ["a", "b", "c"].map(right => Use { ..shift, right })
-  design = camera(uses, [
+  design = stabilized(uses, [
     pool(flat_license("A", ["a"], 1)),
     flat_license("B", ["a", "b"], 2),
     pool(flat_license("C", ["a", "c"], 3)),
@@ -157,7 +151,7 @@ test "a right whose fee is struck out goes to the highest rank that's left" {
 }
 
 test "a share of several components is rounded once" {
-  var design = camera([shift, prism_shift], [by_components("A", ["lens shift"], 50)])
+  var design = stabilized([shift, prism_shift], [by_components("A", ["lens shift"], 50)])
   for edit component in design.components { component.price = 0.000001 }
   expect dues(design) == [("A", 0.000001)]
 }
@@ -168,5 +162,5 @@ test "dropping a feature can bring back a dearer fee, and so cost more" {
     flat_license("B", ["lens shift", "image fusion"], 0.25),
   ])
 
-  expect savings(design) == [0, -0.75]
+  expect savings_per_device(design) == [0, -0.75]
 }

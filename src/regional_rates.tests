@@ -1,22 +1,22 @@
 // Worked examples of regional rates, from a design to its bills, accounts, savings and report.
-import ./design { Country, Design, License, Reduction, RegionalRate, Sale }
+import ./design { Country, Design, License, Reduction, RegionalRate }
 import ./money { Amount, Percent }
 import ./report
 import ./royalties { Need, assess }
-import ./samples { camera, flat_license, lines_for_a, sale, tier }
+import ./samples { camera, dues, flat_license, lines_for_a, sale, tier, yearly_savings }
 
 fn rate(sold_in: [Country], percent_off: Percent) -> RegionalRate {
   RegionalRate { sold_in, percent_off }
 }
 
 // A charges 0.40 for x, or half that in IN and CN. B charges 0.50 for y.
-fn with_a_and_b() -> Design {
+fn half_price_beside_b() -> Design {
   a = License { ..flat_license("A", ["x"], 0.40), regional_rates: [rate(["IN", "CN"], 50)] }
   camera([a, flat_license("B", ["y"], 0.50)], [sale("IN", "IN", 1_000_000)])
 }
 
-fn with_a_alone() -> Design {
-  both = with_a_and_b()
+fn half_price_alone() -> Design {
+  both = half_price_beside_b()
   Design { ..both.without("y"), licenses: [both.licenses[0]] }
 }
 
@@ -27,7 +27,7 @@ fn amounts(design: Design) -> List<(Amount, Amount)> {
 }
 
 test "a rate goes by the country of sale, and the year has one account" {
-  var design = with_a_alone()
+  var design = half_price_alone()
   design.sales = [
     sale("IN", "US", 1_000_000),
     sale("IN", "IN", 2_000_000),
@@ -45,7 +45,7 @@ test "a rate goes by the country of sale, and the year has one account" {
 }
 
 test "a rate comes off after the cap" {
-  var design = with_a_alone()
+  var design = half_price_alone()
   design.sales[0].device_price = 600
   design.licenses[0].fees[0].price = :percent_of_device(0.2)
   design.licenses[0].cap = 1
@@ -53,7 +53,7 @@ test "a rate comes off after the cap" {
 }
 
 test "a rate stops at the floor, and the report says so" {
-  var design = with_a_alone()
+  var design = half_price_alone()
   design.licenses[0].floor = 0.15
   expect amounts(design) == [(0.20, 0.20)]
 
@@ -80,7 +80,7 @@ test "a rate stops at the floor, and the report says so" {
 fn offered(design: Design) -> Amount { assess(design).markets[0].charges[0].regional_offered }
 
 test "a rate offers its share of the royalty, once that's within its floor and cap" {
-  var design = with_a_alone()
+  var design = half_price_alone()
   design.licenses[0].floor = each(0.20, 0.30, 0.40)
   expect offered(design) == 0.20
   design.licenses[0].floor = 0.50
@@ -90,7 +90,7 @@ test "a rate offers its share of the royalty, once that's within its floor and c
 }
 
 test "where no rate applies, the floor stops nothing" {
-  var design = with_a_alone()
+  var design = half_price_alone()
   design.licenses[0].floor = 0.40
   design.sales = [sale("IN", "US", 1_000_000)]
   expect offered(design) == 0
@@ -98,7 +98,7 @@ test "where no rate applies, the floor stops nothing" {
 }
 
 test "only the first rate for a country counts, and what it takes off is rounded" {
-  var design = with_a_alone()
+  var design = half_price_alone()
   design.sales = [sale("IN", "IN", 1_000_000), sale("IN", "CN", 1_000_000)]
   design.licenses[0].fees[0].price = :per_device(0.333333)
   design.licenses[0].regional_rates = [rate(["IN"], 10), rate(["IN", "CN"], 50)]
@@ -106,16 +106,16 @@ test "only the first rate for a country counts, and what it takes off is rounded
 }
 
 test "a rate of nothing off still hides a later one" {
-  var design = with_a_alone()
+  var design = half_price_alone()
   design.licenses[0].regional_rates.insert(0, rate(["IN"], 0))
   expect lines_for_a(design) == ["A: 0.40"]
 }
 
 test "reductions and savings see the lower amount" {
-  var design = with_a_and_b()
+  var design = half_price_beside_b()
   design.reductions = [Reduction { license: "B", relief: :offset_percent(50) }]
   expect amounts(design) == [(0.20, 0.20), (0, 0.40)]
-  expect assess(design).savings.map(saving => saving.total) == [100_000, 400_000]
+  expect yearly_savings(design) == [100_000, 400_000]
 
   design.reductions = [Reduction { license: "A", relief: :ceiling(0.65) }]
   expect amounts(design) == [(0.20, 0.15), (0, 0.50)]
@@ -124,7 +124,7 @@ test "reductions and savings see the lower amount" {
 }
 
 test "a license that's free in a region is still charged, and owes its fixed fee" {
-  var design = with_a_alone()
+  var design = half_price_alone()
   design.licenses[0].regional_rates = [rate(["IN"], 100)]
   design.licenses[0].yearly.fixed_fee = 20_000
   expect report.text(assess(design))
@@ -133,7 +133,7 @@ test "a license that's free in a region is still charged, and owes its fixed fee
 }
 
 test "a license that's free in a region earns no other a reduction there" {
-  var design = with_a_and_b()
+  var design = half_price_beside_b()
   design.reductions = [Reduction { license: "B", relief: :percent_off(50) }]
   expect assess(design).per_device == 0.45
   design.licenses[0].regional_rates = [rate(["IN"], 100)]
@@ -141,7 +141,7 @@ test "a license that's free in a region earns no other a reduction there" {
 }
 
 test "a rate doesn't add its countries to the territory" {
-  var design = with_a_alone()
+  var design = half_price_alone()
   design.sales = [sale("US", "IN", 1_000_000), sale("IN", "IN", 1_000_000)]
   design.licenses[0].territory = :countries(["US"])
   markets = assess(design).markets
@@ -152,7 +152,7 @@ test "a rate doesn't add its countries to the territory" {
 }
 
 test "a rate doesn't put a license ahead of a dearer one" {
-  var design = with_a_alone()
+  var design = half_price_alone()
   design.licenses.insert(0, flat_license("C", ["x"], 0.30))
-  expect assess(design).markets[0].charges.map(each => (each.license, each.due)) == [("C", 0.30)]
+  expect dues(design) == [("C", 0.30)]
 }

@@ -1,6 +1,6 @@
 import ./coverage { Need }
-import ./design { Fee, License, Reduction, Sale, SupplierCover }
-import ./samples { flat_license, phone, sale }
+import ./design { Fee, License, Reduction, SupplierCover }
+import ./samples { flat_license, largest_amount, phone, sale, savings_per_device }
 import ./validation { Mistake }
 
 test "the cost per device is weighted by each market's sales" {
@@ -60,16 +60,11 @@ test "totals that are too large are refused" {
   expect assess(Design { ..phone([]), sales: [most, most] }) fails TooLarge {}
 }
 
-// The savings per device from dropping autofocus, stabilization and the second lens.
-fn savings(design: Design) -> List<Money> {
-  assess(design).savings.map(saving => saving.per_device)
-}
-
 test "a feature saves the fees that nothing else needs" {
   design = phone([flat_license("Steady", ["ois"], 1), flat_license("Sharp", ["af"], 0.5)])
   expect assess(design).savings[1] == Saving { feature: "stabilization", total: 100, per_device: 1 }
-  expect savings(design) == [0.5, 1, 0]
-  expect savings(phone([flat_license("Both", ["af", "ois"], 1)])) == [0, 0, 0]
+  expect savings_per_device(design) == [0.5, 1, 0]
+  expect savings_per_device(phone([flat_license("Both", ["af", "ois"], 1)])) == [0, 0, 0]
 }
 
 test "a dropped component takes along its price, and other features' rights on it" {
@@ -81,16 +76,16 @@ test "a dropped component takes along its price, and other features' rights on i
   }
 
   var design = phone([on_tele, by_module])
-  expect savings(design) == [0.3, 1, 1.06]
+  expect savings_per_device(design) == [0.3, 1, 1.06]
 
   design.features[0].adds = ["tele"]  // Now it stays for autofocus.
-  expect savings(design) == [0.3, 1, 0]
+  expect savings_per_device(design) == [0.3, 1, 0]
 }
 
 test "dropping a feature can lose a reduction, and so cost more" {
   var design = phone([flat_license("Steady", ["ois"], 4), flat_license("Sharp", ["af"], 0.5)])
   design.reductions = [Reduction { license: "Steady", relief: :percent_off(50) }]
-  expect savings(design) == [-1.5, 2, 0]
+  expect savings_per_device(design) == [-1.5, 2, 0]
 }
 
 test "an average that's half way between two millionths goes away from zero" {
@@ -100,7 +95,7 @@ test "an average that's half way between two millionths goes away from zero" {
   design.sales = [sale("VN", "US"), sale("VN", "IN")]
   design.reductions = [Reduction { license: "Steady", relief: :percent_off(100) }]
   expect assess(design).per_device == 0.000001
-  expect savings(design) == [-0.000001, 0, 0]
+  expect savings_per_device(design) == [-0.000001, 0, 0]
 }
 
 test "a design can be assessed without a feature whose component a license names" {
@@ -114,52 +109,50 @@ test "a design can be assessed without a feature whose component a license names
   expect assess(design.without("second lens")).total == 50
 }
 
-const largest: Amount = 9_223_372_036_854.775807
-
 fn one_phone(licenses: [License]) -> Design {
   Design { ..phone(licenses), sales: [sale("VN", "US", 1)] }
 }
 
 test "the largest total is accepted, and a millionth more is refused" {
-  steady = flat_license("Steady", ["ois"], largest)
-  expect assess(one_phone([steady])).per_device == largest
-  expect savings(one_phone([steady])) == [0, largest, 0]
+  steady = flat_license("Steady", ["ois"], largest_amount)
+  expect assess(one_phone([steady])).per_device == largest_amount
+  expect savings_per_device(one_phone([steady])) == [0, largest_amount, 0]
   expect assess(one_phone([steady, flat_license("Sharp", ["af"], 0.000001)])) fails TooLarge {}
 }
 
 test "fees that we don't pay, and prices that aren't a base, can't be too large" {
   var design = one_phone([
-    flat_license("Struck out", ["ois"], largest),
+    flat_license("Struck out", ["ois"], largest_amount),
     flat_license("Both", ["af", "ois"], 1),
-    flat_license("Unused", ["hdr"], largest),
+    flat_license("Unused", ["hdr"], largest_amount),
   ])
 
-  design.components[0].price = largest
+  design.components[0].price = largest_amount
   expect assess(design).total == 1
 }
 
 test "a sum on the way to a total has to fit too" {
-  var capped = License { ..flat_license("Both", ["ois"], largest), cap: 2 }
+  var capped = License { ..flat_license("Both", ["ois"], largest_amount), cap: 2 }
   expect assess(one_phone([capped])).total == 2
   capped.fees.push(Fee { rights: ["af"], price: :percent_of_module(1) })
   expect assess(one_phone([capped])) fails TooLarge {}
 
   var dear_module = one_phone([License { ..capped, fees: capped.fees[1..] }])
   expect assess(dear_module).total == 0.3
-  dear_module.components[0].price = largest
+  dear_module.components[0].price = largest_amount
   expect assess(dear_module) fails TooLarge {}
 
   var stacked =
-    one_phone([flat_license("Steady", ["ois"], largest), flat_license("Sharp", ["af"], 1)])
+    one_phone([flat_license("Steady", ["ois"], largest_amount), flat_license("Sharp", ["af"], 1)])
   stacked.reductions = [Reduction { license: "Steady", relief: :ceiling(5) }]
   expect assess(stacked) fails TooLarge {}
 }
 
 test "the total without a feature has to fit too" {
   var design =
-    one_phone([flat_license("Steady", ["ois"], largest), flat_license("Sharp", ["af"], 1)])
+    one_phone([flat_license("Steady", ["ois"], largest_amount), flat_license("Sharp", ["af"], 1)])
   design.reductions = [Reduction { license: "Steady", relief: :percent_off(100) }]
-  expect savings(design) == [-9_223_372_036_853.775807, 0, 0]
+  expect savings_per_device(design) == [-9_223_372_036_853.775807, 0, 0]
   design.sales[0].units = 2
   expect assess(design) fails TooLarge {}
 }

@@ -1,8 +1,10 @@
 // Small designs for the tests to start from, and ways to read what comes of them.
 import ./design { Component, Country, Design, Feature, Fee, License, Name, Sale, Tier, Use, Yearly }
-import ./money { Amount, Percent, Units }
+import ./money { Amount, Money, Percent, Units }
 import ./report
 import ./royalties { assess }
+
+pub const largest_amount: Amount = 9_223_372_036_854.775807
 
 pub fn sale(made_in: Country, sold_in: Country, units: Units = 100, price: Amount = 400) -> Sale {
   Sale { made_in, sold_in, units, device_price: price }
@@ -62,6 +64,20 @@ pub fn tiered_license() -> License {
   license_a(0.20, Yearly { tiers, maximum: 9_750_000 })
 }
 
+// What each license is due per device, in the first market.
+pub fn dues(design: Design) -> List<(Text, Amount)> {
+  assess(design).markets[0].charges.map(charge => (charge.license, charge.due))
+}
+
+// What dropping each feature saves, in the order of the design's features.
+pub fn yearly_savings(design: Design) -> List<Money> {
+  assess(design).savings.map(saving => saving.total)
+}
+
+pub fn savings_per_device(design: Design) -> List<Money> {
+  assess(design).savings.map(saving => saving.per_device)
+}
+
 // A's line in each market's bill.
 pub fn lines_for_a(design: Design) -> List<Text> {
   shown = report.text(assess(design))
@@ -69,6 +85,7 @@ pub fn lines_for_a(design: Design) -> List<Text> {
   bills.lines().filter(line => line.starts_with("  A: ")).map(line => Text(line.trim()))
 }
 
+// The words that a design is refused with, or "accepted".
 pub fn verdict(design: Design) -> Text {
   _ = assess(design) catch refusal { return "{refusal}" }
   "accepted"

@@ -1,11 +1,10 @@
 import ./design { Fee }
-import ./samples { flat_license, phone, tier }
+import ./samples { flat_license, phone, tier, verdict }
 
 fn verdict_after(change: fn(edit Design)) -> Text {
   var design = phone([flat_license("Steady", ["ois"], 1), flat_license("Sharp", ["af"], 1)])
   change(edit design)
-  validate(design) catch mistake { return "{mistake}" }
-  "valid"
+  verdict(design)
 }
 
 test "a name stands for one thing" {
@@ -32,20 +31,20 @@ test "a license has one price for a right" {
 
 test "a floor may equal its cap, but not exceed it" {
   license = License { ..flat_license("Steady", ["ois"], 1), cap: 2 }
-  expect verdict_after(d => d.licenses[0] = License { ..license, floor: 2 }) == "valid"
+  expect verdict_after(d => d.licenses[0] = License { ..license, floor: 2 }) == "accepted"
   expect verdict_after(d => d.licenses[0] = License { ..license, floor: 2.000001 })
     == "license 'Steady' has a floor above its cap"
 }
 
 test "a yearly minimum may equal its maximum, but not exceed it" {
-  expect verdict_after(d => d.licenses[1].yearly = Yearly { minimum: 2, maximum: 2 }) == "valid"
+  expect verdict_after(d => d.licenses[1].yearly = Yearly { minimum: 2, maximum: 2 }) == "accepted"
   expect verdict_after(d => d.licenses[1].yearly = Yearly { minimum: 2, maximum: 1 })
     == "license 'Sharp' has a minimum above its maximum"
 }
 
 test "each tier starts above the one before it" {
   message = "license 'Sharp' has tiers whose 'above' doesn't rise"
-  expect verdict_after(d => d.licenses[1].yearly.tiers = [tier(10, 9), tier(11, 1)]) == "valid"
+  expect verdict_after(d => d.licenses[1].yearly.tiers = [tier(10, 9), tier(11, 1)]) == "accepted"
   expect verdict_after(d => d.licenses[1].yearly.tiers = [tier(10, 1), tier(10, 2)]) == message
   expect verdict_after(d => d.licenses[1].yearly.tiers = [tier(10, 1), tier(5, 2)]) == message
   expect verdict_after(d => d.licenses[1].yearly.tiers = [tier(0, 1), tier(9, 2), tier(8, 3)])
@@ -54,7 +53,7 @@ test "each tier starts above the one before it" {
 
 test "a reduction names a license, and other licenses that it's stacked with" {
   valid = Reduction { license: "Steady", stacked_with: ["Sharp"], relief: :percent_off(10) }
-  expect verdict_after(d => d.reductions = [valid]) == "valid"
+  expect verdict_after(d => d.reductions = [valid]) == "accepted"
   expect verdict_after(d => d.reductions = [valid, Reduction { ..valid, license: "Stead" }])
     == "reduction 2 names 'Stead', which isn't a license"
   expect verdict_after(d => d.reductions = [Reduction { ..valid, stacked_with: ["Shar"] }])
@@ -74,5 +73,5 @@ test "a fee has to have a right, though a license needn't have a fee" {
   for_nothing = Fee { rights: [], price: :per_device(0.25) }
   expect verdict_after(d => d.licenses[1].fees.push(for_nothing)) == message
   expect verdict_after(d => d.licenses[1].fees = [for_nothing]) == message
-  expect verdict_after(d => d.licenses[1].fees = []) == "valid"
+  expect verdict_after(d => d.licenses[1].fees = []) == "accepted"
 }
