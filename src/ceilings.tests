@@ -1,5 +1,6 @@
 // Worked examples of ceilings, from a design to its bills, savings and report.
 import ./design { Design, Reduction, RegionalRate, Relief }
+import ./report
 import ./royalties { assess }
 import ./samples { camera, dues, flat_license, lines_for_a, sale, yearly_savings }
 
@@ -71,4 +72,18 @@ test "a ceiling keeps its place in the order, even with nothing stacked" {
   expect dues(design) == [("A", 0.30), ("B", 0.01)]
   design.reductions.reverse()
   expect dues(design) == [("A", 0.50), ("B", 0.01)]
+}
+
+test "of two licenses' ceilings, the later sees what the earlier left" {
+  var design = relieved_beside_b(:ceiling(1.20))
+  design.licenses[1].fees[0].price = :per_device(0.50)
+  design.reductions.push(Reduction { license: "B", relief: :ceiling(0.90) })
+  expect dues(design) == [("A", 0.70), ("B", 0.20)]
+  expect assess(design).total == 900_000
+
+  design.reductions.reverse()
+  shown = report.text(assess(design))
+  expect shown.contains("\n  A: 1.00\n")
+  expect shown.contains("\n  B: 0.00 (fees 0.50; reduction 1 takes 0.50 and stops at the floor)\n")
+  expect assess(design).total == 1_000_000
 }

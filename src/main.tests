@@ -181,6 +181,18 @@ test "a code that would match no country is refused, with advice" with scenarios
   })
 }
 
+test "a price or a relief with two bases is refused" with scenarios {
+  two_prices =
+    example.replace(`"percent_of_components": 5`, `"per_device": 0.4, "percent_of_device": 1`)
+  two_reliefs = example.replace(`{"percent_off": 25}`, `{"ceiling": 0.6, "percent_off": 10}`)
+  with_tool(() => {
+    expect run_command("", input: two_prices)
+      == failure(1, `"licenses[0].fees[0].price.per_device": isn't valid`)
+    expect run_command("", input: two_reliefs)
+      == failure(1, `"reductions[0].relief.ceiling": isn't valid`)
+  })
+}
+
 test "damaged input is assessed or refused" (position: u16, new_byte: u8?) {
   var input = copy example.bytes
   index = Int(position) % input.size

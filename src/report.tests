@@ -1,8 +1,10 @@
 import json
 import random
-import ./design { Component, Country, License, Name, Reduction, Use, Yearly }
+import ./design { Component, Country, License, Name, Reduction, RegionalRate, Use, Yearly }
 import ./random_designs { regional_design_from }
-import ./samples { camera, flat_license, license_a, phone, sale, tiered_license, us_pool }
+import ./samples {
+  camera, flat_license, license_a, lines_for_a, phone, sale, tier, tiered_license, us_pool,
+}
 
 expect figure(0) == "0.00"
 expect figure(1200.5) == "1,200.50"
@@ -79,6 +81,23 @@ test "a volume discount is shown before the maximum" {
 
 test "a minimum or a maximum that's met exactly isn't a step" {
   expect line_for(license_a(2, Yearly { minimum: 2, maximum: 2 }), 1) == "A: 2.00 on 1 device"
+}
+
+test "a charge says when the floor stops a rate or a ceiling, but an account doesn't for a tier" {
+  terms = Yearly { tiers: [tier(0, 10)], maximum: 500_000, fixed_fee: 20_000 }
+  var license = License { ..license_a(0, terms), floor: 0.60, cap: 1 }
+  license.fees[0].price = :percent_of_device(0.2)
+  license.regional_rates = [RegionalRate { sold_in: ["IN"], percent_off: 50 }]
+  var design = camera([license], [sale("IN", "IN", 1_000_000, price: 600)]).without("y")
+  design.reductions = [Reduction { license: "A", relief: :ceiling(0.55) }]
+
+  expect lines_for_a(design) == [
+    "A: 0.60 (fees 1.20; capped at 1.00; regional discount 0.40, stopped at the floor; "
+      + "reduction 1 takes 0.00 and stops at the floor)",
+  ]
+  expect account_line(royalties.assess(design).accounts[0])
+    == "A: 520,000.00 on 1,000,000 devices (running 600,000.00; "
+      + "held to the maximum of 500,000.00; fixed fee 20,000.00)"
 }
 
 test "with no accounts, there's no section for the year" {

@@ -1,6 +1,6 @@
 import ./coverage { Need }
-import ./design { Fee, License, Reduction, SupplierCover }
-import ./samples { flat_license, largest_amount, phone, sale, savings_per_device }
+import ./design { Component, Fee, License, Price, Reduction, SupplierCover, Use }
+import ./samples { camera, dues, flat_license, largest_amount, phone, sale, savings_per_device }
 import ./validation { Mistake }
 
 test "the cost per device is weighted by each market's sales" {
@@ -37,6 +37,47 @@ test "what's supplied or unlicensed is reported, and costs nothing" {
   expect us.supplied.map(need => (need.right, need.component)) == [("af", "wide"), ("ois", "wide")]
   expect us.unlicensed == [Need { right: "ois", component: "tele", country: "US" }]
   expect us.total == 0
+}
+
+test "only a share of the module counts a component that's covered, or outside the license" {
+  (price, due) =
+    each((Price.percent_of_module(1), Money(1)), (Price.percent_of_components(1), Money(0.10)))
+  license = License { name: "A", territory: :worldwide, fees: [Fee { rights: ["x"], price }] }
+  var design = camera([license], [sale("IN", "IN", 1_000_000, price: 600)]).without("y")
+  design.components[0].price = 10
+  design.components.push(Component { name: "sensor", price: 90 })
+  design.features[0].uses.push(Use { right: "x", component: "sensor" })
+
+  var covered = copy design
+  covered.components[1].supplier_covers = [SupplierCover { rights: ["x"], territory: :worldwide }]
+  expect dues(covered) == [("A", due)]
+
+  design.licenses[0].components = ["lens"]
+  expect dues(design) == [("A", due)]
+}
+
+test "a license's empty list of components means none, and a missing one means all" {
+  pool = License { ..flat_license("P", ["x"], 0.10), is_pool: true, components: [] }
+  licenses = [flat_license("A", ["x"], 0.40), pool]
+  var design = camera(licenses, [sale("IN", "IN", 1_000_000, price: 600)]).without("y")
+  expect dues(design) == [("A", 0.40)]
+  expect assess(design).total == 400_000
+
+  design.licenses[1].components = none
+  expect dues(design) == [("P", 0.10)]
+  expect assess(design).total == 100_000
+}
+
+test "rank decides who is paid, so more cover from a supplier can raise the bill" {
+  pool = License { ..flat_license("P", ["x"], 1), is_pool: true }
+  licenses = [pool, flat_license("B", ["x", "y"], 0.25)]
+  var design = camera(licenses, [sale("IN", "IN", 1_000_000, price: 600)])
+  expect dues(design) == [("B", 0.25)]
+  expect assess(design).total == 250_000
+
+  design.components[0].supplier_covers = [SupplierCover { rights: ["y"], territory: :worldwide }]
+  expect dues(design) == [("P", 1)]
+  expect assess(design).total == 1_000_000
 }
 
 test "a design with a mistake isn't assessed" {

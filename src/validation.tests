@@ -1,5 +1,6 @@
 import ./design { Fee }
-import ./samples { flat_license, phone, tier, verdict }
+import ./royalties
+import ./samples { camera, flat_license, phone, sale, tier, verdict }
 
 fn verdict_after(change: fn(edit Design)) -> Text {
   var design = phone([flat_license("Steady", ["ois"], 1), flat_license("Sharp", ["af"], 1)])
@@ -74,4 +75,47 @@ test "a fee has to have a right, though a license needn't have a fee" {
   expect verdict_after(d => d.licenses[1].fees.push(for_nothing)) == message
   expect verdict_after(d => d.licenses[1].fees = [for_nothing]) == message
   expect verdict_after(d => d.licenses[1].fees = []) == "accepted"
+}
+
+test "mending each mistake as it's reported brings up the next" {
+  var license = License { ..flat_license("A", ["X"], 0.40), floor: 2, cap: 1 }
+  license.fees.push(Fee { rights: [], price: :per_device(0.25) })
+  license.yearly = Yearly { minimum: 2, maximum: 1 }
+  var design = camera([license], [sale("UK", "UK", 0, price: 600)]).without("y")
+
+  expect validate(design) fails :floor_above_cap("A")
+  design.licenses[0] = License { ..license, floor: 0, cap: none }
+  expect validate(design) fails :minimum_above_maximum("A")
+  design.licenses[0].yearly = Yearly {}
+  expect validate(design) fails :fee_without_rights("A")
+  design.licenses[0].fees.truncate(1)
+  expect validate(design) fails :no_devices_sold
+  design.sales[0].units = 1_000_000
+  expect validate(design) fails :right_spelled_two_ways("x", "X")
+  design.licenses[0].fees[0].rights = ["x"]
+  expect validate(design) fails :not_a_country("UK", "line 1 of sales")
+  design.sales = [sale("GB", "GB", 1_000_000, price: 600)]
+  expect royalties.assess(design).total == 400_000
+}
+
+test "a license's mistakes come in a fixed order, and all before the next license's" {
+  var first = License { ..flat_license("A", ["af", "af"], 1), floor: 2, cap: 1 }
+  first.components = ["zoom"]
+  first.fees.insert(0, Fee { rights: [], price: :per_device(1) })
+  first.yearly = Yearly { tiers: [tier(9, 1), tier(8, 1)], minimum: 2, maximum: 1 }
+  var design = phone([first, License { ..first, name: "B" }])
+
+  expect validate(design) fails :floor_above_cap("A")
+  design.licenses[0].cap = none
+  expect validate(design) fails :unknown_name(:component, "zoom", "license 'A'")
+  design.licenses[0].components = none
+  expect validate(design) fails :right_priced_twice("A", "af")
+  design.licenses[0].fees[1].rights = ["af"]
+  expect validate(design) fails :minimum_above_maximum("A")
+  design.licenses[0].yearly.maximum = none
+  expect validate(design) fails :tiers_not_rising("A")
+  design.licenses[0].yearly.tiers = []
+  expect validate(design) fails :fee_without_rights("A")
+  design.licenses[0].fees[0].rights = ["ois"]
+  expect validate(design) fails :floor_above_cap("B")
 }
