@@ -1,11 +1,12 @@
 // Compares the library with the plain model, on 2,000 random designs of each kind. Each test ends
 // by checking that its designs reached the cases that matter.
+import ./design { Design }
 import ./model { Wanted, Year }
 import ./random_designs { design_from, regional_design_from, yearly_design_from }
 import ./report
-import ./royalties
+import ./royalties { Account, Assessment, Charge, Cut }
 
-fn as_year(account: royalties.Account) -> Year {
+fn as_year(account: Account) -> Year {
   Year {
     license: account.license,
     devices: account.devices,
@@ -16,75 +17,68 @@ fn as_year(account: royalties.Account) -> Year {
   }
 }
 
-test "every royalty, total and saving is the model's" {
-  var cuts = 0, cuts_held_by_floor = 0, negative_savings = 0
+fn charges_in(assessment: Assessment) -> List<Charge> {
+  assessment.markets.flat_map(market => market.charges)
+}
+
+// Assesses a design, and expects each figure to be the model's. A failure shows the design's seed.
+fn checked_assessment(design: Design, seed: Int) -> Assessment {
+  assessment = royalties.assess(design)
+  bills = assessment.markets.map(market => {
+    Map.of(market.charges, charge => (Text(charge.license), charge.due.units))
+  })
+
+  expect (seed, bills) == (seed, design.sales.map(sale => model.bill(design, sale, none)))
+  expect (seed, assessment.accounts.map(as_year)) == (seed, model.years(design, none))
+
+  total = model.total(design, none)
+  devices = design.sales.sum(sale => sale.units)
+  expect (seed, assessment.total.units) == (seed, total)
+  expect (seed, assessment.per_device.units) == (seed, (2 * total + devices) / (2 * devices))
+
+  saved = design.features.map(feature => (feature.name, total - model.total(design, feature.name)))
+  expect (seed, assessment.savings.map(each => (each.feature, each.total.units))) == (seed, saved)
+  assessment
+}
+
+test "every figure is the model's, and with no yearly terms the total is that of the bills" {
+  var cuts = List<Cut>(), negative_savings = 0
   for seed in 0..2000 {
     design = design_from(u64(seed))
-    assessment = royalties.assess(design)
-    for at, market in assessment.markets {
-      owed = Map.of(market.charges, charge => (Text(charge.license), charge.due.units))
-      expect (seed, owed) == (seed, model.bill(design, design.sales[at], none))
-      made = market.charges.flat_map(charge => charge.cuts)
-      cuts += made.size
-      cuts_held_by_floor += made.count(cut => cut.taken < cut.offered)
+    assessment = checked_assessment(design, seed)
+    total = model.whole_bill(design, none)
+    expect assessment.total.units == total
+    for saving in assessment.savings {
+      expect saving.total.units == total - model.whole_bill(design, saving.feature)
     }
 
-    total = model.whole_bill(design, none)
-    devices = design.sales.sum(sale => sale.units)
-    expect assessment.total.units == total
-    expect assessment.per_device.units == (2 * total + devices) / (2 * devices)
-    expect assessment.savings.map(saving => (saving.feature, saving.total.units))
-      == design.features.map(
-        feature => (feature.name, total - model.whole_bill(design, feature.name))
-      )
+    cuts += charges_in(assessment).flat_map(charge => charge.cuts)
     negative_savings += assessment.savings.count(saving => saving.total < 0)
   }
 
-  expect cuts > 500 and cuts_held_by_floor > 100 and negative_savings > 10
+  expect cuts.size > 500 and cuts.count(cut => cut.taken < cut.offered) > 100
+  expect negative_savings > 10
 }
 
-test "with yearly terms, every account, total and saving is the model's" {
-  var seen = List<Year>(), charged_for_no_device = 0
+test "with yearly terms, every figure is the model's" {
+  var accounts = List<Account>(), charged_for_no_device = 0
   for seed in 0..2000 {
-    design = yearly_design_from(u64(seed))
-    assessment = royalties.assess(design)
-    found = assessment.accounts.map(as_year)
-    expect (seed, found) == (seed, model.years(design, none))
-    total = found.sum(year => year.total)
-    expect assessment.total.units == total
-    for saving in assessment.savings {
-      expect saving.total.units
-        == total - model.years(design, saving.feature).sum(year => year.total)
-    }
-
-    charged = assessment.markets.flat_map(market => market.charges.map(charge => charge.position))
-    charged_for_no_device += Set.of(charged).size - found.size
-    seen += found
+    assessment = checked_assessment(yearly_design_from(u64(seed)), seed)
+    charged = Set.of(charges_in(assessment).map(charge => charge.position))
+    charged_for_no_device += charged.size - assessment.accounts.size
+    accounts += assessment.accounts
   }
 
-  expect seen.count(year => year.discount > 0 and year.adjustment > 0) > 100
-  expect seen.count(year => year.discount > 0 and year.adjustment < 0) > 100
-  expect seen.count(year => year.running == 0) > 100 and charged_for_no_device > 100
+  expect accounts.count(account => account.discount > 0 and account.adjustment > 0) > 100
+  expect accounts.count(account => account.discount > 0 and account.adjustment < 0) > 100
+  expect accounts.count(account => account.running == 0) > 100 and charged_for_no_device > 100
 }
 
-test "with regional rates, every royalty, account and saving is the model's" {
-  var discounted = List<royalties.Charge>()
+test "with regional rates, every figure is the model's" {
+  var discounted = List<Charge>()
   for seed in 0..2000 {
-    design = regional_design_from(u64(seed))
-    assessment = royalties.assess(design)
-    for at, market in assessment.markets {
-      owed = Map.of(market.charges, charge => (Text(charge.license), charge.due.units))
-      expect (seed, owed) == (seed, model.bill(design, design.sales[at], none))
-      discounted += market.charges.filter(charge => charge.regional_discount > 0)
-    }
-
-    expected = model.years(design, none)
-    expect (seed, assessment.accounts.map(as_year)) == (seed, expected)
-    total = expected.sum(year => year.total)
-    for saving in assessment.savings {
-      expect saving.total.units
-        == total - model.years(design, saving.feature).sum(year => year.total)
-    }
+    assessment = checked_assessment(regional_design_from(u64(seed)), seed)
+    discounted += charges_in(assessment).filter(charge => charge.regional_discount > 0)
   }
 
   expect discounted.count(charge => charge.cuts.is_empty() and charge.due == charge.floor > 0) > 100
@@ -121,7 +115,7 @@ test "each right is listed under the highest-ranked license whose standing fee c
 }
 
 test "the report says that the floor stopped a regional rate exactly when it did" {
-  var stopped = List<royalties.Charge>(), only_reached = 0
+  var stopped = List<Charge>(), only_reached = 0
   for seed in 0..2000 {
     design = regional_design_from(u64(seed))
     assessment = royalties.assess(design)

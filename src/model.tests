@@ -156,6 +156,7 @@ pub fn bill(design: Design, sale: Sale, dropped: Name?) -> Map<Text, Int> {
   owed
 }
 
+// The sum of the markets' bills, before any yearly terms.
 pub fn whole_bill(design: Design, dropped: Name?) -> Int {
   design.sales.sum(sale => bill(design, sale, dropped).values().sum() * sale.units)
 }
@@ -209,4 +210,8 @@ fn year_of(license: License, sales: [Sale], bills: [Map<Text, Int>]) -> Year? {
 pub fn years(design: Design, dropped: Name?) -> List<Year> {
   bills = design.sales.map(sale => bill(design, sale, dropped))
   design.licenses.filter_map(license => year_of(license, design.sales, bills))
+}
+
+pub fn total(design: Design, dropped: Name?) -> Int {
+  years(design, dropped).sum(year => year.total)
 }
