@@ -237,26 +237,3 @@ pub spec fn offers(license: License, need: Need) -> Bool {
 spec fn is_inside(country: Country, territory: Territory) -> Bool {
   if territory is :countries(countries) { countries.has(country) }
 }
-
-pub spec fn has_distinct_names(licenses: [License]) -> Bool {
-  has_no_repeat(licenses.map(license => license.name))
-}
-
-pub spec fn has_sound_limits(licenses: [License]) -> Bool {
-  every license in licenses {
-    if license.cap is some(cap) { license.floor <= cap }
-  }
-}
-
-// No right is in two of one license's fees, so only another license's can overlap with a fee.
-pub spec fn has_distinct_fees(licenses: [License]) -> Bool {
-  every license in licenses { share_no_right(license.fees) }
-}
-
-pub spec fn share_no_right(fees: [Fee]) -> Bool {
-  every at, fee in fees {
-    every earlier in 0..at {
-      every right in fee.rights { not fees[earlier].rights.has(right) }
-    }
-  }
-}

@@ -54,18 +54,3 @@ pub spec fn limited(fees: Int, license: License) -> Int {
   if fees < license.floor.units { return license.floor.units }
   if license.cap is some(cap) and fees > cap.units { cap.units } else { fees }
 }
-
-// The regional rate comes off after the cap, and stops at the floor.
-pub spec fn royalty_in(country: Country, fees: Int, license: License) -> Int {
-  discounted_in(country, limited(fees, license), license)
-}
-
-pub spec fn discounted_in(country: Country, full: Int, license: License) -> Int {
-  rate = rates_listing(country, license).first() else return full
-  max(full - share(full, rate.percent_off), license.floor.units)
-}
-
-pub spec fn rate_offered(country: Country, full: Int, license: License) -> Int {
-  rate = rates_listing(country, license).first() else return 0
-  share(full, rate.percent_off)
-}

@@ -13,6 +13,10 @@ pub spec fn is_sound(design: Design) -> Bool {
     and any sale in design.sales { sale.units > 0 }
 }
 
+pub spec fn has_distinct_names(licenses: [License]) -> Bool {
+  has_no_repeat(licenses.map(license => license.name))
+}
+
 pub spec fn spells_each_right_one_way(design: Design) -> Bool {
   every one: Text {
     every other: Text {
@@ -97,4 +101,26 @@ pub spec fn has_right(design: Design, name: Text) -> Bool {
 
 pub spec fn has_license(design: Design, name: Text) -> Bool {
   any license in design.licenses { license.name == name }
+}
+
+// The rest follow from `is_sound`, as `validation.sound_licenses` proves. A claim that needs no
+// more than one of these names just that one.
+
+pub spec fn has_sound_limits(licenses: [License]) -> Bool {
+  every license in licenses {
+    if license.cap is some(cap) { license.floor <= cap }
+  }
+}
+
+// No right is in two of one license's fees, so only another license's can overlap with a fee.
+pub spec fn has_distinct_fees(licenses: [License]) -> Bool {
+  every license in licenses { share_no_right(license.fees) }
+}
+
+pub spec fn share_no_right(fees: [Fee]) -> Bool {
+  every at, fee in fees {
+    every earlier in 0..at {
+      every right in fee.rights { not fees[earlier].rights.has(right) }
+    }
+  }
 }
