@@ -35,9 +35,7 @@ pub fn covers(design: Design, sale: Sale) -> List<Cover> {
 }
 
 pub spec fn have_distinct_needs(covers: [Cover]) -> Bool {
-  every at, cover in covers {
-    every earlier in 0..at { covers[earlier].need != cover.need }
-  }
+  rules.has_no_repeat(covers.map(cover => cover.need))
 }
 
 pub spec fn can_provide(design: Design, cover: Cover) -> Bool {
@@ -68,9 +66,7 @@ pub fn provided_by(covers: [Cover], chosen: Provider) -> List<Need> {
 // A device needs its rights both where it's made and where it's sold.
 pub fn needs(design: Design, sale: Sale) -> List<Need> {
   claim every need: Need { result.has(need) == is_needed(design, sale, need) }
-  claim every at, need in result {
-    every earlier in 0..at { result[earlier] != need }
-  }
+  claim rules.has_no_repeat(result)
 
   var found = Set<Need>()
   for feature in design.features {

@@ -28,8 +28,7 @@ pub fn price(design: Design, sale: Sale) -> Market {
   claim if succeeds { rules.misreports_nothing(design, result) }
   claim if succeeds { rules.lists_nothing_twice(result) }
   claim if succeeds and rules.has_distinct_fees(design.licenses) {
-    rules.pays_no_spare_fee(design, result.charges)
-      and rules.strikes_out_by_rank(design, result.charges)
+    rules.strikes_out_by_rank(design, result.charges)
       and rules.lists_by_rank(design, result.charges)
   }
 

@@ -44,7 +44,6 @@ pub spec fn pays_the_right_fees(design: Design, sale: Sale, charges: [Charge]) -
   pays_each_license_once(design, charges)
     and pays_only_in_territory(design, sale, charges)
     and pays_for_nothing_twice(design, charges)
-    and pays_no_spare_fee(design, charges)
     and strikes_out_by_rank(design, charges)
     and lists_by_rank(design, charges)
 }
@@ -77,22 +76,9 @@ pub spec fn pays_for_nothing_twice(design: Design, charges: [Charge]) -> Bool {
   }
 }
 
-// Each fee that we pay buys something that no other charge's fees cover.
-pub spec fn pays_no_spare_fee(design: Design, charges: [Charge]) -> Bool {
-  every charge in charges {
-    design.licenses.get(charge.position) is some(license) and every bought in charge.pays_for {
-      any need in charge.pays_for {
-        has_one_fee_for(license, bought, need) and every other in charges {
-          other.position == charge.position or not is_covered_by(design, other, need)
-        }
-      }
-    }
-  }
-}
-
-// Each fee that we pay buys something for which its license is the first choice. So a right that a
-// pool offers never makes an ordinary license's fee due. No other charge covers that same need, or
-// the fee would have been struck out, ahead of any higher one that it overlaps with.
+// We pay no spare fee, since each buys some need that no other charge's fees cover. Its license is
+// also the first choice for that need. So a right that a pool offers never makes an ordinary
+// license's fee due, and of two fees that could each be struck out, the lower-ranked goes.
 pub spec fn strikes_out_by_rank(design: Design, charges: [Charge]) -> Bool {
   every charge in charges {
     design.licenses.get(charge.position) is some(license) and every bought in charge.pays_for {

@@ -50,9 +50,7 @@ pub spec fn is_stacked_with_others(reduction: Reduction) -> Bool {
 }
 
 pub spec fn have_distinct_licenses(charges: [Charge]) -> Bool {
-  every at, charge in charges {
-    every earlier in 0..at { charges[earlier].license != charge.license }
-  }
+  rules.has_no_repeat(charges.map(charge => charge.license))
 }
 
 // The same licenses are paid for the same needs. None costs more, or has sunk below its floor,

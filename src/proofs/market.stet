@@ -8,7 +8,6 @@ proof fn fees_of_charges(design: Design, covers: [Cover], charges: [Charge]) {
     }
   }
 
-  claim if overlaps.every_fee_is_needed(design, covers) { rules.pays_no_spare_fee(design, charges) }
   claim if overlaps.every_fee_is_needed(design, covers) {
     rules.strikes_out_by_rank(design, charges)
   }
