@@ -145,6 +145,7 @@ pub proof fn rates_change_no_listing(design: Design, rerated: Design, at: Size) 
 
   if assess(design) returns before and assess(rerated) returns after {
     prove before.markets[at].sale == design.sales[at] == after.markets[at].sale
+    validation.sound_licenses(design)
     market.compare_rerated(design, rerated, design.sales[at])
   }
 }
@@ -160,6 +161,7 @@ pub proof fn rates_change_no_bill_elsewhere(design: Design, rerated: Design, at:
 
   if assess(design) returns before and assess(rerated) returns after {
     prove before.markets[at].sale == design.sales[at] == after.markets[at].sale
+    validation.sound_licenses(design)
     market.compare_rerated(design, rerated, design.sales[at])
   }
 }

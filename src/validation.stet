@@ -3,8 +3,10 @@
 
 pub module
 
-import ./design { Country, Design, Fee, License, Name, Reduction, Territory, Yearly }
+import ./design { Country, Design, Fee, License, Name, Reduction, Territory }
 import ./rules { has_no_repeat }
+
+part proofs/validation
 
 pub table Kind | noun: Str {
   component    | "component"
@@ -45,10 +47,10 @@ pub Mistake is Shown {
   }
 }
 
+// Only the first mistake is reported. So reordering the checks, here or in a helper, changes the
+// message for a design that has several.
 pub fn validate(design: Design) fails Mistake {
   claim succeeds == rules.is_sound(design)
-  claim if succeeds { rules.has_sound_limits(design.licenses) }
-  claim if succeeds { rules.has_distinct_fees(design.licenses) }
 
   components = distinct_names(:component, design.components.map(component => component.name))
   _ = distinct_names(:feature, design.features.map(feature => feature.name))
@@ -79,6 +81,120 @@ pub fn validate(design: Design) fails Mistake {
   if design.sales.all(sale => sale.units == 0) { fail Mistake.no_devices_sold }
   check_spellings(rights_in(design))
   check_countries(design)
+}
+
+fn distinct_names(kind: Kind, names: [Text]) -> Set<Text> {
+  claim succeeds == has_no_repeat(names)
+  claim if succeeds {
+    every name: Text { result.has(name) == names.has(name) }
+  }
+
+  if first_repeat(names) is some(name) { fail Mistake.repeated_name(kind, name) }
+  Set.of(names)
+}
+
+fn first_repeat(names: [Text]) -> Text? {
+  claim (result is none) == has_no_repeat(names)
+
+  var seen = Set<Text>()
+  for at, name in names {
+    invariant every each in seen { names[..at].has(each) }
+
+    if seen.has(name) { return name }
+    seen.add(name)
+  }
+
+  none
+}
+
+fn check_known(kind: Kind, names: [Text], known: Set<Text>, place: Str) {
+  claim succeeds == every name in names { known.has(name) }
+
+  for name in names {
+    if not known.has(name) { fail Mistake.unknown_name(kind, name, place) }
+  }
+}
+
+// The two checks on fees are apart because a mistake in the yearly terms is reported after a
+// repeated right, and before a fee with no rights.
+fn check_license(license: License, components: Set<Text>) {
+  check_floor_and_cap(license)
+  if license.components is some(named) {
+    check_known(:component, named, components, "license '{license.name}'")
+  }
+
+  check_one_price_per_right(license)
+  check_minimum_and_maximum(license)
+  check_tiers_rise(license)
+  check_no_empty_fee(license)
+}
+
+fn check_floor_and_cap(license: License) {
+  if license.cap is some(cap) and license.floor > cap { fail Mistake.floor_above_cap(license.name) }
+}
+
+// A right in two of a license's fees would be paid for twice.
+fn check_one_price_per_right(license: License) {
+  if first_repeat(license.fees.flat_map(fee => fee.rights)) is some(right) {
+    fail Mistake.right_priced_twice(license.name, right)
+  }
+}
+
+fn check_minimum_and_maximum(license: License) {
+  if license.yearly.maximum is some(maximum) and license.yearly.minimum > maximum {
+    fail Mistake.minimum_above_maximum(license.name)
+  }
+}
+
+fn check_tiers_rise(license: License) {
+  tiers = license.yearly.tiers
+  for at in 1..tiers.size {
+    if tiers[at - 1].above >= tiers[at].above { fail Mistake.tiers_not_rising(license.name) }
+  }
+}
+
+fn check_no_empty_fee(license: License) {
+  if license.fees.any(fee => fee.rights.is_empty()) {
+    fail Mistake.fee_without_rights(license.name)
+  }
+}
+
+fn check_reduction(reduction: Reduction, step: Int, licenses: Set<Text>) {
+  others = reduction.stacked_with else []
+  check_known(:license, others + [reduction.license], licenses, "reduction {step}")
+  if others.has(reduction.license) { fail Mistake.stacked_with_itself(reduction.license) }
+}
+
+fn rights_in(design: Design) -> List<Name> {
+  claim every name: Text {
+    result.any(right => right == name) == rules.has_right(design, name)
+  }
+
+  used = design.features.flat_map(feature => feature.uses.map(use => use.right))
+  covers = design.components.flat_map(component => component.supplier_covers)
+  fees = design.licenses.flat_map(license => license.fees)
+  used + covers.flat_map(cover => cover.rights) + fees.flat_map(fee => fee.rights)
+}
+
+// Rights are compared exactly, so a second spelling would be paid for again, or go unlicensed.
+fn check_spellings(rights: [Name]) {
+  claim succeeds == every one in rights {
+    every other in rights {
+      if rules.plain_spelling(one) == rules.plain_spelling(other) { one == other }
+    }
+  }
+
+  var spellings = Map<Text, Name>()
+  for at, right in rights {
+    invariant every done in rights[..at] { spellings.get(rules.plain_spelling(done)) == done }
+    invariant every plain, kept in spellings {
+      rights[..at].has(kept) and rules.plain_spelling(kept) == plain
+    }
+
+    // Not `trim`, since a tab or a line break makes a different right.
+    first = spellings.get_or_insert(right.trim_chars(" ").lower_ascii(), right)
+    if first != right { fail Mistake.right_spelled_two_ways(first, right) }
+  }
 }
 
 fn check_countries(design: Design) {
@@ -115,125 +231,4 @@ fn check_codes(codes: [Country], place: Str) {
   for code in codes {
     if code is "EU" | "EP" | "WO" | "UK" { fail Mistake.not_a_country(code, place) }
   }
-}
-
-fn rights_in(design: Design) -> List<Name> {
-  claim every name: Text {
-    result.any(right => right == name) == rules.has_right(design, name)
-  }
-
-  used = design.features.flat_map(feature => feature.uses.map(use => use.right))
-  covers = design.components.flat_map(component => component.supplier_covers)
-  fees = design.licenses.flat_map(license => license.fees)
-  used + covers.flat_map(cover => cover.rights) + fees.flat_map(fee => fee.rights)
-}
-
-// Rights are compared exactly, so a second spelling would be paid for again, or go unlicensed.
-fn check_spellings(rights: [Name]) {
-  claim succeeds == every one in rights {
-    every other in rights {
-      if rules.plain_spelling(one) == rules.plain_spelling(other) { one == other }
-    }
-  }
-
-  var spellings = Map<Text, Name>()
-  for at, right in rights {
-    invariant every done in rights[..at] { spellings.get(rules.plain_spelling(done)) == done }
-    invariant every plain, kept in spellings {
-      rights[..at].has(kept) and rules.plain_spelling(kept) == plain
-    }
-
-    // Not `trim`, since a tab or a line break makes a different right.
-    first = spellings.get_or_insert(right.trim_chars(" ").lower_ascii(), right)
-    if first != right { fail Mistake.right_spelled_two_ways(first, right) }
-  }
-}
-
-fn check_license(license: License, components: Set<Text>) {
-  claim if succeeds { rules.share_no_right(license.fees) }
-
-  if license.cap is some(cap) and license.floor > cap { fail Mistake.floor_above_cap(license.name) }
-  if license.components is some(named) {
-    check_known(:component, named, components, "license '{license.name}'")
-  }
-
-  // A right in two of a license's fees would be paid for twice.
-  if first_repeat(license.fees.flat_map(fee => fee.rights)) is some(right) {
-    fail Mistake.right_priced_twice(license.name, right)
-  }
-
-  proof shared_right_repeats(license.fees)
-  check_yearly(license.yearly, license.name)
-  if license.fees.any(fee => fee.rights.is_empty()) {
-    fail Mistake.fee_without_rights(license.name)
-  }
-}
-
-fn check_yearly(terms: Yearly, license: Str) {
-  if terms.maximum is some(maximum) and terms.minimum > maximum {
-    fail Mistake.minimum_above_maximum(license)
-  }
-
-  for at in 1..terms.tiers.size {
-    if terms.tiers[at - 1].above >= terms.tiers[at].above { fail Mistake.tiers_not_rising(license) }
-  }
-}
-
-// A sound design meets the conditions in the claims on a market's price.
-pub proof fn sound_licenses(design: Design) {
-  claim if rules.is_sound(design) {
-    rules.has_sound_limits(design.licenses) and rules.has_distinct_fees(design.licenses)
-  }
-
-  if rules.is_sound(design) {
-    prove every license in design.licenses { rules.share_no_right(license.fees) } by {
-      shared_right_repeats(license.fees)
-    }
-  }
-}
-
-proof fn shared_right_repeats(fees: [Fee]) {
-  require has_no_repeat(fees.flat_map(fee => fee.rights))
-
-  claim rules.share_no_right(fees)
-
-  if not fees.is_empty() { shared_right_repeats(fees[..fees.size - 1]) }
-}
-
-fn check_reduction(reduction: Reduction, step: Int, licenses: Set<Text>) {
-  others = reduction.stacked_with else []
-  check_known(:license, others + [reduction.license], licenses, "reduction {step}")
-  if others.has(reduction.license) { fail Mistake.stacked_with_itself(reduction.license) }
-}
-
-fn distinct_names(kind: Kind, names: [Text]) -> Set<Text> {
-  claim succeeds == has_no_repeat(names)
-  claim if succeeds {
-    every name: Text { result.has(name) == names.has(name) }
-  }
-
-  if first_repeat(names) is some(name) { fail Mistake.repeated_name(kind, name) }
-  Set.of(names)
-}
-
-fn check_known(kind: Kind, names: [Text], known: Set<Text>, place: Str) {
-  claim succeeds == every name in names { known.has(name) }
-
-  for name in names {
-    if not known.has(name) { fail Mistake.unknown_name(kind, name, place) }
-  }
-}
-
-fn first_repeat(names: [Text]) -> Text? {
-  claim (result is none) == has_no_repeat(names)
-
-  var seen = Set<Text>()
-  for at, name in names {
-    invariant every each in seen { names[..at].has(each) }
-
-    if seen.has(name) { return name }
-    seen.add(name)
-  }
-
-  none
 }

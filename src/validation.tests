@@ -1,4 +1,4 @@
-import ./design { Fee }
+import ./design { Fee, Yearly }
 import ./royalties
 import ./samples { camera, flat_license, phone, sale, tier, verdict }
 
