@@ -34,24 +34,6 @@ pub fn covers(design: Design, sale: Sale) -> List<Cover> {
   listed
 }
 
-pub spec fn have_distinct_needs(covers: [Cover]) -> Bool {
-  rules.has_no_repeat(covers.map(cover => cover.need))
-}
-
-pub spec fn can_provide(design: Design, cover: Cover) -> Bool {
-  (cover.provider is :supplier) == comes_with_component(design, cover.need)
-    and match cover.provider {
-      :supplier => true
-      :license(position) =>
-        design.licenses.get(position) is some(license) and offers(license, cover.need)
-      :nobody => every license in design.licenses { not offers(license, cover.need) }
-    }
-}
-
-pub spec fn listed_under(covers: [Cover], chosen: Provider) -> [Need] {
-  covers.filter(cover => cover.provider == chosen).map(cover => cover.need)
-}
-
 pub fn provided_by(covers: [Cover], chosen: Provider) -> List<Need> {
   claim result == listed_under(covers, chosen)
   claim every need: Need {

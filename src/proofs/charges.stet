@@ -1,6 +1,29 @@
-// Why the fees that we pay come to no more than all of a license's fees, and why regional rates
-// don't change what's charged for.
+// The terms of the claims on `charges`, why the fees that we pay come to no more than all of a
+// license's fees, and why regional rates don't change what's charged for.
 part of charges
+
+spec fn are_charges_up_to(end: Int, design: Design, covers: [Cover], charges: [Charge]) -> Bool {
+  rules.pays_each_license_once(design, charges)
+    and (every charge in charges { charge.position < end and is_charge(design, covers, charge) })
+    and every cover in covers {
+      if cover.provider is :license(position) and position < end {
+        any charge in charges { charge.position == position }
+      }
+    }
+}
+
+spec fn is_charge(design: Design, covers: [Cover], charge: Charge) -> Bool {
+  design.licenses.get(charge.position) is some(license)
+    and charge.floor == license.floor <= charge.due
+    and (if license.cap is some(cap) and license.floor <= cap { charge.due <= cap })
+    and charge.cuts.is_empty()
+    and charge.pays_for.size > 0
+    and charge.pays_for == coverage.listed_under(covers, :license(charge.position))
+    and (if coverage.have_distinct_needs(covers) { rules.has_no_repeat(charge.pays_for) })
+    and every need: Need {
+      charge.pays_for.has(need) == covers.has(Cover { need, provider: :license(charge.position) })
+    }
+}
 
 proof fn within_list_price(license: License, needs: [Need], components: [Component], sale: Sale) {
   claim rules.fees_for(license, needs, components, sale)

@@ -1,6 +1,24 @@
-// Why regional rates can't change who provides a need. The rules for that don't mention them, and
-// leave only one way to list the needs.
+// The terms of coverage's claims, and why regional rates can't change who provides a need. The
+// rules for that don't mention them, and leave only one way to list the needs.
 part of coverage
+
+pub spec fn have_distinct_needs(covers: [Cover]) -> Bool {
+  rules.has_no_repeat(covers.map(cover => cover.need))
+}
+
+pub spec fn can_provide(design: Design, cover: Cover) -> Bool {
+  (cover.provider is :supplier) == comes_with_component(design, cover.need)
+    and match cover.provider {
+      :supplier => true
+      :license(position) =>
+        design.licenses.get(position) is some(license) and offers(license, cover.need)
+      :nobody => every license in design.licenses { not offers(license, cover.need) }
+    }
+}
+
+pub spec fn listed_under(covers: [Cover], chosen: Provider) -> [Need] {
+  covers.filter(cover => cover.provider == chosen).map(cover => cover.need)
+}
 
 pub proof fn covers_ignore_rates(design: Design, rerated: Design, sale: Sale) {
   require rules.differ_only_in_rates(design, rerated) and rules.has_distinct_fees(design.licenses)

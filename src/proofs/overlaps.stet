@@ -1,5 +1,67 @@
-// Why striking out fees leaves every need covered, and no fee to spare.
+// The terms of the claims on `strike_out`, and why it leaves every need covered and no fee to
+// spare.
 part of overlaps
+
+pub spec fn are_first_choices(design: Design, covers: [Cover]) -> Bool {
+  every cover in covers { is_first(design, cover) }
+}
+
+spec fn is_first(design: Design, cover: Cover) -> Bool {
+  if cover.provider is :license(position) { is_first_choice(design, position, cover.need) }
+}
+
+// The needs are the same, and one only moves from a license to another that offers it.
+pub spec fn only_moved(design: Design, before: [Cover], after: [Cover]) -> Bool {
+  after.size == before.size
+    and (every at, cover in after {
+      cover.need == before[at].need
+        and if before[at].provider is :license(_) {
+          cover.provider is :license(position)
+            and design.licenses.get(position) is some(license)
+            and offers(license, cover.need)
+        } else {
+          cover.provider == before[at].provider
+        }
+    })
+}
+
+pub spec fn every_fee_is_needed(design: Design, covers: [Cover]) -> Bool {
+  every bought in covers {
+    if bought.provider is :license(_) { is_fee_needed(design, covers, bought) }
+  }
+}
+
+// The fee that's paid for `bought` is due by rank for a need that no other license's fees cover.
+pub spec fn is_fee_needed(design: Design, covers: [Cover], bought: Cover) -> Bool {
+  bought.provider is :license(position) and any own in covers {
+    own.provider == bought.provider
+      and also_covers(design, bought, own.need)
+      and is_first_choice(design, position, own.need)
+      and every other in covers {
+        if also_covers(design, other, own.need) { other.provider == own.provider }
+      }
+  }
+}
+
+pub spec fn are_listed_by_rank(design: Design, covers: [Cover]) -> Bool {
+  every cover in covers {
+    every other in covers {
+      if cover.provider is :license(listed)
+          and other.provider is :license(position)
+          and also_covers(design, other, cover.need) {
+        not outranks(design, position, listed)
+      }
+    }
+  }
+}
+
+// Whether the fee that's paid for one need covers another.
+pub spec fn also_covers(design: Design, bought: Cover, need: Need) -> Bool {
+  bought.provider is :license(position)
+    and design.licenses.get(position) is some(license)
+    and offers(license, need)
+    and has_one_fee_for(license, bought.need, need)
+}
 
 spec fn is_fee_for(design: Design, id: FeeId, need: Need) -> Bool {
   design.licenses.get(id.position) is some(license)
