@@ -84,7 +84,7 @@ fn total_fees(license: License, needs: [Need], components: [Component], sale: Sa
     max(rules.price_of(components), rules.list_price(license, components, sale)) > Int.max_value()
   }
 
-  proof within_list_price(license, needs, components, sale)
+  proof fees_within_list_price(license, needs, components, sale)
   var amounts = List<Amount>()
   for at, fee in license.fees {
     invariant amounts.sum(amount => amount.units)

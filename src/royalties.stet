@@ -198,7 +198,7 @@ fn price_markets(design: Design) -> List<Market> {
 
   proof validation.sound_licenses(design)
   markets = design.sales.map(sale => market.price(design, sale))
-  proof within_list_prices(design, markets)
+  proof sum_of_bills_is_bounded(design, markets)
   markets
 }
 
@@ -223,7 +223,7 @@ fn settle_year(design: Design, markets: [Market]) -> List<Account> {
     rules.cost_of_year(design.licenses, markets) == rules.cost_of(markets)
   }
 
-  proof within_list_prices(design, markets)
+  proof sum_of_bills_is_bounded(design, markets)
   proof accounts.year_against_bills(design, markets)
   accounts.settle(design, markets)
 }

@@ -25,7 +25,13 @@ spec fn is_charge(design: Design, covers: [Cover], charge: Charge) -> Bool {
     }
 }
 
-proof fn within_list_price(license: License, needs: [Need], components: [Component], sale: Sale) {
+// One license's fees on one device are no more than if it charged every fee, on its whole base.
+proof fn fees_within_list_price(
+  license: License,
+  needs: [Need],
+  components: [Component],
+  sale: Sale,
+) {
   claim rules.fees_for(license, needs, components, sale)
     <= rules.list_price(license, components, sale)
 }

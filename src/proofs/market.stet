@@ -1,3 +1,5 @@
+// Why a market's charges keep the rules on overlapping fees, and how its bill compares with one for
+// other sales, or at other regional rates.
 part of market
 
 // What holds of the fees behind the covers holds of the charges that list them.
@@ -46,6 +48,8 @@ pub proof fn charges_ignore_volume(design: Design, resold: Design, one: Sale, ot
   }
 }
 
+// Regional rates never change who is paid for what, and only change a bill if they list its country
+// of sale.
 pub proof fn compare_rerated(design: Design, rerated: Design, sale: Sale) {
   require rules.differ_only_in_rates(design, rerated)
   require rules.has_distinct_fees(design.licenses) and rules.has_sound_limits(design.licenses)

@@ -52,13 +52,16 @@ proof fn market_still_fits(design: Design, dropped: Name, smaller: Design, sale:
   prove rules.most_per_device(smaller, sale) <= rules.most_per_device(design, sale)
 }
 
-proof fn within_list_prices(design: Design, markets: [Market]) {
+// Each market's bill is no more than if every fee were paid, so their sum is no more either.
+proof fn sum_of_bills_is_bounded(design: Design, markets: [Market]) {
   spec most = design.sales.sum(sale => rules.most_for_market(design, sale))
 
   claim if rules.are_fair_bills(design, markets) { rules.cost_of(markets) <= most }
 }
 
-// `returns _` says that the call doesn't panic, which the second question would only suppose.
+// Each bill is the one that `market.price` gives for its line of sales. The call is written twice
+// because only `returns _` says that it ends without a panic. `returns bill` takes that for
+// granted, and just names the result.
 spec fn are_priced(design: Design, markets: [Market]) -> Bool {
   every each in markets {
     market.price(design, each.sale) returns _
