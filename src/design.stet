@@ -28,7 +28,7 @@ pub data SupplierCover { rights: List<Name>, territory: Territory }
 
 pub data Feature {
   name: Name,
-  adds: List<Name> = [],  // the components that are only in the device for this feature's sake
+  adds: List<Name> = [],  // components that go if it's dropped, unless another feature adds them
   uses: List<Use> = [],
 }
 

@@ -32,6 +32,10 @@ test "the JSON has every part of the assessment" with scenarios {
     expect answer.at("savings").item(1).json()
       == `{"feature":"stabilization","total":433800.000000,"per_device":0.086760}`
 
+    expect answer.at("accounts").item(1).json()
+      == `{"license":"Imaging Pool","devices":2000000,"running":840000.000000,"discount":0.000000,`
+        + `"adjustment":0.000000,"fixed_fee":0.000000,"total":840000.000000}`
+
     india = json.parse(`
       {
         "sale": {"made_in": "IN", "sold_in": "IN", "units": 3000000, "device_price": 349.000000},

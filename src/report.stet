@@ -34,14 +34,15 @@ fn market_section(market: Market) -> Text {
 // What's due, and how it came about if that isn't just the fees.
 fn working(charge: Charge) -> Text {
   var steps: List<Text> = ["fees {figure(charge.fees)}"]
-  discount = charge.regional_discount
-  limited = charge.due + charge.cuts.sum(cut => cut.taken) + discount
+  limited = after_floor_and_cap(charge)
   if limited > charge.fees { steps.push("raised to the floor of {figure(limited)}") }
   if limited < charge.fees { steps.push("capped at {figure(limited)}") }
-  if charge.regional_offered > discount {
-    steps.push("regional discount {figure(discount)}, stopped at the floor")
-  } else if discount > 0 {
-    steps.push("regional discount {figure(discount)}")
+
+  discount = charge.regional_discount
+  is_rate_stopped = discount < charge.regional_offered
+  if discount > 0 or is_rate_stopped {
+    held = if is_rate_stopped { ", stopped at the floor" } else { "" }
+    steps.push("regional discount {figure(discount)}{held}")
   }
 
   for cut in charge.cuts {
@@ -50,6 +51,12 @@ fn working(charge: Charge) -> Text {
   }
 
   with_steps(figure(charge.due), steps)
+}
+
+// A charge doesn't record this amount. Only the regional discount and the cuts come off after it,
+// so adding them back to what's due gives it exactly.
+fn after_floor_and_cap(charge: Charge) -> Money {
+  charge.due + charge.cuts.sum(cut => cut.taken) + charge.regional_discount
 }
 
 // The first step is the starting amount, which says nothing new if no other step follows.
