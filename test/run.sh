@@ -22,6 +22,15 @@ examples="$(dirname "$0")/../examples"
 expect_exit 0 "$PROGRAM" "$examples/phone.json"
 diff "$examples/phone.txt" out
 
+# The README's first design is the one in examples/, and its report is as shown.
+readme_block() {
+  sed -n '/^```'"$1"'$/,/^```$/p' "$examples/../README.md" | grep -v '^```'
+}
+
+readme_block json | diff - "$examples/small.json"
+expect_exit 0 "$PROGRAM" "$examples/small.json"
+readme_block text | diff - out
+
 expect_exit 0 "$PROGRAM" --json < "$examples/phone.json"
 expect_text out '"per_device": 0.940000'
 
