@@ -24,6 +24,7 @@ pub fn reduced(charges: [Charge], reductions: [Reduction], device_price: Amount)
 
   var current = copy charges
   for at, reduction in reductions {
+    // Every cut so far is from an earlier reduction, so this one's can go last.
     invariant rules.cuts_follow_order(reductions[..at], current)
     invariant if have_distinct_licenses(charges) {
       current.map(as_billed)

@@ -72,11 +72,7 @@ pub fn validate(design: Design) fails Mistake {
     check_license(license, components)
   }
 
-  for at, reduction in design.reductions {
-    invariant every done in design.reductions[..at] { rules.is_sound_reduction(design, done) }
-
-    check_reduction(reduction, at + 1, licenses)
-  }
+  for at, reduction in design.reductions { check_reduction(reduction, at + 1, licenses) }
 
   if design.sales.all(sale => sale.units == 0) { fail Mistake.no_devices_sold }
   check_spellings(rights_in(design))

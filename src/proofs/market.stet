@@ -68,7 +68,6 @@ pub proof fn compare_rerated(design: Design, rerated: Design, sale: Sale) {
       and charges.charges(rerated, sale, covers) returns other {
     charges.charge_the_same_licenses(design, rerated, covers, one, other)
     if rules.have_the_same_rates_in(sale.sold_in, design, rerated) {
-      prove rules.has_sound_limits(rerated.licenses)
       prove every at, charge in one { charge == other[at] }
     }
   }

@@ -78,10 +78,10 @@ proof fn prices_alike(design: Design, resold: Design, before: [Market], after: [
 
   // Each bill is compared with every bill for the same market.
   prove every bill in before { accounts.charge_alike([bill], after) } by {
-    // Two lines for one market differ only in their units, which no charge depends on.
     prove every other in after {
       if rules.is_same_market(bill.sale, other.sale) { bill.charges == other.charges }
     } by {
+      // Two lines for one market differ only in their units, which no charge depends on.
       market.charges_ignore_volume(design, resold, bill.sale, other.sale)
     }
   }
