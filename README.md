@@ -291,7 +291,7 @@ This is proved of the amounts in each market's bill, to the millionth:
 This is proved of the year, to the millionth:
 
 - There's one account for each license that's charged for a device, in the design's order, and none
-  for any other. Its figures are worked out exactly as NOTES.md says.
+  for any other. Its figures are worked out exactly as "The year" and NOTES.md say.
 - No discount takes a license below its floor times its devices, though its yearly maximum can.
   Before its fixed fee, an account is within its minimum and maximum.
 - Reordering the lines of sales, or splitting one line's units over two, changes no account.

@@ -1,6 +1,6 @@
 // Worked examples of licenses whose fees cover the same rights.
 import ./design { Component, Design, Feature, Fee, License, Name, Reduction, Sale, Use }
-import ./money { Amount, Money, Percent }
+import ./money { Percent }
 import ./royalties
 import ./samples { dues, flat_license, savings_per_device }
 
